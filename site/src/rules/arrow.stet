@@ -1,0 +1,39 @@
+// One promised gift, and the way that its basket would go.
+import ./town { Footpath, Spot, Town }
+
+pub data Arrow { stops: List<Spot> } where stops.size >= 2
+
+pub fn Arrow.giver(self) -> Spot { @stops[0] }
+
+pub fn Arrow.receiver(self) -> Spot { @stops[@stops.size - 1] }
+
+pub fn Arrow.uses(self, path: Footpath) -> Bool {
+  any i in 1..@stops.size { Footpath(@stops[i - 1], @stops[i]) == path }
+}
+
+// An arrow runs along the town's paths from one house to another. It passes only crossings on the
+// way, and never comes back to a spot.
+pub fn Arrow.fits(self, town: Town) -> Bool {
+  town.is_house(@giver())
+    and town.is_house(@receiver())
+    and (every i in 1..@stops.size - 1 { not town.is_house(@stops[i]) })
+    and (every i in 1..@stops.size { town.paths.has(Footpath(@stops[i - 1], @stops[i])) })
+    and (every j in 0..@stops.size {
+      every i in 0..j { @stops[i] != @stops[j] }
+    })
+}
+
+pub fn Arrow.is_wanted(self, town: Town) -> Bool {
+  giver = town.houses.get(@giver()) else return false
+  receiver = town.houses.get(@receiver()) else return false
+  receiver.wishes.has(giver.surplus)
+}
+
+pub fn Arrow.shares_path(self, other: Arrow) -> Bool {
+  any i in 1..@stops.size { other.uses(Footpath(@stops[i - 1], @stops[i])) }
+}
+
+// Two arrows that clash can't be in the same plan. Meeting at a crossing isn't a clash.
+pub fn Arrow.clashes(self, other: Arrow) -> Bool {
+  @giver() == other.giver() or @receiver() == other.receiver() or @shares_path(other)
+}

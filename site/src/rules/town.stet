@@ -1,0 +1,25 @@
+// A neighborhood's houses, and the garden paths between them.
+import ./crops { Crop }
+
+// The number of a place where paths meet. A town's houses come first, and then its crossings.
+pub type Spot = Size
+
+pub data House { name: Text, surplus: Crop, wishes: List<Crop> }
+
+// A path has no direction, so its ends are kept in order, and each path has just one spelling.
+pub data Footpath { low: Spot, high: Spot } where low <= high
+
+pub fn Footpath.new(a: Spot, b: Spot) -> Footpath { Footpath { low: min(a, b), high: max(a, b) } }
+
+// Where the path leads from `spot`, or none if it doesn't touch that spot.
+pub fn Footpath.other_end(self, spot: Spot) -> Spot? {
+  if spot == @low { @high } else if spot == @high { @low } else { none }
+}
+
+pub data Town { houses: List<House>, paths: List<Footpath> }
+
+pub fn Town.is_house(self, spot: Spot) -> Bool { spot < @houses.size }
+
+pub fn Town.neighbors(self, spot: Spot) -> List<Spot> {
+  @paths.filter_map(path => path.other_end(spot))
+}

@@ -20,6 +20,8 @@ pub data Town { houses: List<House>, paths: List<Footpath> }
 
 pub fn Town.is_house(self, spot: Spot) -> Bool { spot < @houses.size }
 
+pub fn Town.house_spots(self) -> List<Spot> { List.filled_by(@houses.size, i => Size(i)) }
+
 pub fn Town.neighbors(self, spot: Spot) -> List<Spot> {
   @paths.filter_map(path => path.other_end(spot))
 }

@@ -1,0 +1,59 @@
+// Looks for arrows, and for ways to include every house. Nothing here has to be trusted, since a
+// Plan and `trades` judge whatever it proposes.
+import ./arrow { Arrow }
+import ./plan { Plan }
+import ./town { Spot, Town }
+
+// Every way to walk from `start` without passing through a house or coming back to a spot, shortest
+// first. A walk may end at a crossing.
+pub fn walks_from(town: Town, start: Spot) -> List<List<Spot>> {
+  var walks: List<List<Spot>> = town.neighbors(start).map(next => [start, next])
+  var extended = 0
+  while extended < walks.size {
+    walk = copy walks[extended]
+    extended += 1
+    end = walk[walk.size - 1]
+    if town.is_house(end) { continue }
+    for next in town.neighbors(end) {
+      if not walk.has(next) { walks.push(walk + [next]) }
+    }
+  }
+
+  walks
+}
+
+// Every arrow that fits the town, wanted or not, with each house's shortest first.
+pub fn all_arrows(town: Town) -> List<Arrow> {
+  walks = town.house_spots().flat_map(house => walks_from(town, house))
+  walks.map(stops => Arrow { stops }).filter(arrow => town.is_house(arrow.receiver()))
+}
+
+// The wanted gifts that could be drawn without disturbing the plan.
+pub fn open_gifts(plan: Plan) -> List<Arrow> {
+  all_arrows(plan.town).filter(gift => {
+    gift.is_wanted(plan.town) and not plan.arrows.any(drawn => drawn.clashes(gift))
+  })
+}
+
+// The arrows that would make everyone trade if they were added to the plan, or none if there's no
+// way to do that.
+pub fn completion(plan: Plan) -> List<Arrow>? {
+  if not plan.arrows.all(arrow => arrow.is_wanted(plan.town)) { return none }
+  givers = plan.town.house_spots().filter(house => plan.arrow_from(house) is none)
+  one_arrow_each(givers, open_gifts(plan))
+}
+
+// Chooses an arrow from each giver so that no two clash, trying earlier choices first.
+pub fn one_arrow_each(givers: [Spot], choices: [Arrow]) -> List<Arrow>? {
+  if Set.of(choices.map(arrow => arrow.receiver())).size < givers.size { return none }
+
+  // Starting where there's least choice finds a dead end soonest.
+  giver = givers.min_by(house => choices.count(arrow => arrow.giver() == house)) else return []
+  others = givers.filter(house => house != giver)
+  for chosen in choices.filter(arrow => arrow.giver() == giver) {
+    rest = one_arrow_each(others, choices.filter(arrow => not arrow.clashes(chosen))) else continue
+    return [chosen] + rest
+  }
+
+  none
+}

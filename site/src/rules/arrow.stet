@@ -1,4 +1,5 @@
 // One promised gift, and the way that its basket would go.
+import ./crops { Crop }
 import ./town { Footpath, Spot, Town }
 
 pub data Arrow { stops: List<Spot> } where stops.size >= 2
@@ -6,6 +7,8 @@ pub data Arrow { stops: List<Spot> } where stops.size >= 2
 pub fn Arrow.giver(self) -> Spot { @stops[0] }
 
 pub fn Arrow.receiver(self) -> Spot { @stops[@stops.size - 1] }
+
+pub fn Arrow.crop(self, town: Town) -> Crop { town.houses[@giver()].surplus }
 
 pub fn Arrow.uses(self, path: Footpath) -> Bool {
   any i in 1..@stops.size { Footpath(@stops[i - 1], @stops[i]) == path }

@@ -1,0 +1,56 @@
+import ../rules/sample { plan_of }
+import ../rules/search { completion, open_gifts }
+import ../rules/town { Spot, Town }
+
+// This follows the arrows by hand, and shares no code with the rules.
+test "every day's solution takes each house round a loop of wanted gifts" {
+  solution = puzzle_for(each(1..=31)).solution
+  (houses, routes) = (solution.town.houses, solution.arrows.map(arrow => arrow.stops))
+  everyone = List.filled_by(houses.size, i => Size(i))
+  expect routes.map(stops => stops[0]).sorted() == everyone
+  expect routes.map(stops => stops[stops.size - 1]).sorted() == everyone
+
+  var unused = solution.town.paths.map(path => (path.low, path.high))
+  for stops in routes {
+    expect houses[stops[stops.size - 1]].wishes.has(houses[stops[0]].surplus)
+    for i in 1..stops.size {
+      ends = (min(stops[i - 1], stops[i]), max(stops[i - 1], stops[i]))
+      expect unused.has(ends)
+      unused.retain(path => path != ends)
+    }
+  }
+}
+
+test "every day has just one answer to who gives to whom" {
+  puzzle = puzzle_for(each(1..=31))
+  for gift in open_gifts(puzzle.blank_plan()) {
+    if puzzle.solution.arrow_from(gift.giver())?.receiver() == gift.receiver() { continue }
+    expect completion(puzzle.blank_plan().adding([gift])) is none
+  }
+}
+
+fn reachable_count(town: Town) -> Int {
+  var reached = Set<Spot>.of([0])
+  for _ in town.paths {
+    for path in town.paths {
+      if reached.has(path.low) { reached.add(path.high) }
+      if reached.has(path.high) { reached.add(path.low) }
+    }
+  }
+
+  reached.size
+}
+
+test "every day's map is in one piece, and its wish lists are short and make sense" {
+  puzzle = puzzle_for(each(1..=31))
+  expect reachable_count(puzzle.solution.town) == puzzle.places.size
+  for house in puzzle.solution.town.houses {
+    expect 1 <= house.wishes.size <= 3 and Set.of(house.wishes).size == house.wishes.size
+    expect not house.wishes.has(house.surplus)
+  }
+}
+
+test "a plan that leaves somebody out can't be a puzzle's solution" {
+  expect Puzzle.checked(plan_of("042 23 30"), []) is none
+  expect Puzzle.checked(plan_of("01 12 23 30"), []) is not none
+}

@@ -9,3 +9,8 @@ pub fn Point.distance(self, other: Point) -> F64 { (other.x - @x).hypot(other.y 
 pub fn Point.toward(self, other: Point, share: F64) -> Point {
   Point(@x + (other.x - @x) * share, @y + (other.y - @y) * share)
 }
+
+// A line as an SVG polyline's `points`.
+pub fn svg_points(line: [Point]) -> Text {
+  line.map(point => "{point.x.to_fixed(1)},{point.y.to_fixed(1)}").join(" ")
+}

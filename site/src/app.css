@@ -1,0 +1,25 @@
+.page {
+  display: grid;
+  grid-template: auto minmax(14rem, 1fr) auto / minmax(0, 1fr);
+  height: 100dvh;
+  background: var(--paper);
+  color: var(--ink);
+}
+
+header {
+  display: flex;
+  align-items: center;
+  gap: 0.5rem;
+  padding: 0.5rem 1.25rem;
+  border-bottom: 2px solid var(--ink);
+}
+
+.logo { flex: none; width: 2.75rem; }
+h1 { flex: 1; margin: 0; font-size: 1.55rem; font-weight: 700; line-height: 1.05; color: #245c2e; }
+main { position: relative; }
+
+@media (width < 44rem) {
+  header { gap: 0.25rem; padding: 0.4rem 0.6rem; }
+  .logo { width: 2rem; }
+  h1 { font-size: 1rem; }
+}

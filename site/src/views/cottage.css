@@ -1,0 +1,18 @@
+.cottage,
+.bubble {
+  stroke: var(--ink);
+  stroke-width: 2;
+  stroke-linecap: round;
+  stroke-linejoin: round;
+}
+
+.cottage text {
+  font: 700 23px var(--font-heading);
+  text-anchor: middle;
+  fill: #fff;
+  stroke-width: 4;
+  paint-order: stroke;
+}
+
+.window { fill: #bfe4f2; }
+.bubble { fill: #fff; }

@@ -1,0 +1,33 @@
+// Drawings of a house and its wish list, which fit in a yard round the origin.
+import ../rules/crops { Crop }
+import ../rules/town { House }
+import ./produce { Vegetable }
+
+const wish_spacing = 43
+
+pub view Cottage(house: House) {
+  <g class="cottage">
+    <rect x="30" y="-72" width="12" height="16" rx="2" fill="#b9694a"/>
+    <rect x="-28" y="-34" width="86" height="52" fill="#fff6e0"/>
+    <path d="M-22-63H50L66-29H-38Z" fill={house.surplus.color}/>
+    <path d="M-4 18V-10A10 10 0 0 1 16-10V18Z" fill="#9a6238"/>
+    <rect class="window" x="27" y="-18" width="21" height="21" rx="2"/>
+    <path d="M37.5-18V3M27-7.5H48M11 2V3"/>
+    <rect x="-34" y="17" width="98" height="8" rx="3" fill="#c99a62"/>
+    <text x="14" y="-38">{house.name}</text>
+  </g>
+}
+
+pub view WishList(wishes: [Crop]) {
+  width = wishes.size * wish_spacing + 8
+
+  <g class="wishes" transform="translate(4 53)">
+    <rect class="bubble" x={-width / 2} y="-24" width={width} height="48" rx="24"/>
+    <path class="bubble" d="M-6-22.5 2-35 9-22.5"/>
+    for i, wish in wishes key i {
+      <g class="wish" transform="translate({(2 * i + 1 - wishes.size) * wish_spacing / 2} 0)">
+        <g transform="scale(0.95)"><Vegetable crop={wish}/></g>
+      </g>
+    }
+  </g>
+}

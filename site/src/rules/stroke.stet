@@ -1,0 +1,56 @@
+// A line that the player is in the middle of drawing. It may run through several houses.
+import ./arrow { Arrow }
+import ./plan { Plan }
+import ./search { walks_from }
+import ./town { Spot }
+
+// `gifts` are the arrows that it has finished. `trail` has the last house that it reached, and the
+// crossings that it has passed since.
+pub data Stroke { gifts: List<Arrow>, trail: List<Spot> } where trail.size >= 1
+
+pub fn Stroke.new(house: Spot) -> Stroke { Stroke { gifts: [], trail: [house] } }
+
+pub fn Stroke.giver(self) -> Spot { @trail[0] }
+
+pub fn Stroke.tip(self) -> Spot { @trail[@trail.size - 1] }
+
+pub fn Stroke.is_closed(self) -> Bool { @gifts.any(gift => gift.giver() == @giver()) }
+
+// The stroke once it has gone on, or backed up, to `spot`. It's none if there's no way there.
+pub fn Stroke.reaching(self, spot: Spot, plan: Plan) -> Stroke? {
+  if @trail.find(spot) is some(at) { return Stroke { gifts: @gifts, trail: @trail[..at + 1] } }
+
+  // A spot that has just been passed means backing up, unless an unused path leads right to it.
+  way = @way_to(spot, plan)
+  if way?.stops.size != 2 and @backed_up_to(spot) is some(shorter) { return shorter }
+
+  stops = @trail + (try way).stops[1..]
+  if not plan.town.is_house(spot) { return Stroke { gifts: @gifts, trail: stops } }
+  Stroke { gifts: @gifts + [Arrow { stops }], trail: [spot] }
+}
+
+// Takes back the arrow that has just been finished, as far as `spot`.
+fn Stroke.backed_up_to(self, spot: Spot) -> Stroke? {
+  if @trail.size > 1 { return none }
+  stops = (try @gifts.last()).stops
+  at = try stops.find(spot)
+  Stroke { gifts: @gifts[..@gifts.size - 1], trail: stops[..at + 1] }
+}
+
+// A single path is taken as what the player meant. Otherwise this finds the way from the tip that
+// pushes the fewest other arrows aside.
+fn Stroke.way_to(self, spot: Spot, plan: Plan) -> Arrow? {
+  walks = walks_from(plan.town, @tip()).map(stops => Arrow { stops })
+  ways = walks.filter(way => way.receiver() == spot and @can_take(way))
+  others = plan.adding(@gifts).arrows.filter(it => it.giver() != @giver() and it.receiver() != spot)
+  ways.min_by(way => {
+    (way.stops.size > 2, others.count(other => other.shares_path(way)), way.stops.size)
+  })
+}
+
+// A stroke never undoes its own arrows by going on, and it ends when it has closed a loop.
+fn Stroke.can_take(self, way: Arrow) -> Bool {
+  not @is_closed()
+    and not way.stops[1..].any(stop => @trail.has(stop))
+    and not @gifts.any(gift => gift.clashes(way))
+}

@@ -1,0 +1,48 @@
+import ../puzzles/august { puzzle_for }
+import ./sample { arrows, plan_of, spots, square }
+import ./town { Footpath }
+
+// Drags over these spots, and passes by any that can't be reached.
+fn drag(digits: Str, plan: Plan = plan_of("")) -> Stroke {
+  route = spots(digits)
+  var stroke = Stroke(route[0])
+  for spot in route { stroke = stroke.reaching(spot, plan) else stroke }
+  stroke
+}
+
+test "a stroke finishes an arrow at each house" {
+  expect drag("0124") == Stroke { gifts: arrows("01 12"), trail: spots("24") }
+}
+
+test "a stroke finds its own way through a crossing" { expect drag("02").gifts == arrows("042") }
+
+test "going back the way it came takes a stroke back" {
+  expect drag("040") == Stroke(0)
+  expect drag("0121") == drag("01")
+  expect drag("0424") == drag("04")
+  expect drag("020") == Stroke(0)
+}
+
+test "going back by another path is a swap" { expect drag("0410").gifts == arrows("041 10") }
+
+test "a stroke stops once its loop is closed, and can't give to a house twice" {
+  expect drag("012301").gifts == arrows("01 12 23 30")
+  expect drag("01231").gifts == arrows("01 12 23")
+}
+
+test "a stroke goes round a path that's taken, unless it's led right along it" {
+  var town = square()
+  town.paths += [Footpath(0, 5), Footpath(5, 4)]
+  plan = Plan(town).adding(arrows("140"))
+  expect drag("02", plan: plan).gifts == arrows("0542")
+  expect drag("042", plan: plan).gifts == arrows("042")
+}
+
+test "wherever it wanders, a plan keeps every arrow of a stroke" (moves: [u8; 60]) {
+  puzzle = puzzle_for(8)
+  var stroke = Stroke(0)
+  for move in moves {
+    stroke = stroke.reaching(move % puzzle.places.size, puzzle.solution) else stroke
+    expect puzzle.blank_plan().adding(stroke.gifts).arrows == stroke.gifts
+  }
+}

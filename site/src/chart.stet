@@ -6,6 +6,9 @@ import ./rules/town { Footpath, Spot }
 pub const yard_radius = 84.0
 pub const crossing_radius = 38.0
 
+// A crossing is small for a finger, so a press this near its middle counts too.
+const least_target = 52.0
+
 // The room between the outermost spots and the edge of the map.
 const margin = 104.0
 
@@ -51,4 +54,44 @@ fn Chart.curve(self, from: Spot, to: Spot) -> Curve {
   middle = low.toward(high, 0.5)
   pull = Point(middle.x - (high.y - low.y) * bow, middle.y + (high.x - low.x) * bow)
   Curve { from: @places[from], pull, to: @places[to] }
+}
+
+// The line from the edge of the first spot to the edge of the last. It takes each crossing in a
+// smooth turn, so that two arrows that meet there can be told apart.
+pub fn Chart.route_line(self, stops: [Spot]) -> List<Point> {
+  var line = List<Point>()
+  for i in 1..stops.size {
+    leg = @leg(stops[i - 1], stops[i])
+    if line.last() is some(entry) {
+      line.append(Curve { from: entry, pull: @places[stops[i - 1]], to: leg[0] }.points())
+    }
+
+    line.append(leg)
+  }
+
+  line
+}
+
+// The part of a path that lies outside the spots at its ends.
+fn Chart.leg(self, from: Spot, to: Spot) -> List<Point> {
+  length = @places[from].distance(@places[to])
+  @curve(from, to).points(start: @radius(from) / length, end: 1.0 - @radius(to) / length)
+}
+
+fn Chart.radius(self, spot: Spot) -> F64 {
+  if spot < @house_count { yard_radius } else { crossing_radius }
+}
+
+pub fn Chart.spot_at(self, point: Point) -> Spot? {
+  for spot, place in @places {
+    if place.distance(point) <= max(@radius(spot), least_target) { return spot }
+  }
+
+  none
+}
+
+// Where a pixel is on the map, when that's centered in a box and as large as will fit.
+pub fn Chart.point_under(self, pixel: Point, box_width: F64, box_height: F64) -> Point {
+  scale = max(@width / box_width, @height / box_height)
+  Point((pixel.x - box_width / 2.0) * scale, (pixel.y - box_height / 2.0) * scale)
 }

@@ -14,3 +14,10 @@ pub fn Point.toward(self, other: Point, share: F64) -> Point {
 pub fn svg_points(line: [Point]) -> Text {
   line.map(point => "{point.x.to_fixed(1)},{point.y.to_fixed(1)}").join(" ")
 }
+
+// An SVG transform for a drawing that points right, to put it at the end of a line, facing onward.
+pub fn at_end_of(line: [Point]) -> Text {
+  (before, end) = (line[line.size - 2], line[line.size - 1])
+  degrees = (end.y - before.y).atan2(end.x - before.x).to_degrees()
+  "translate({svg_points([end])}) rotate({degrees.to_fixed(0)})"
+}

@@ -1,8 +1,9 @@
 // A line that the player is in the middle of drawing. It may run through several houses.
 import ./arrow { Arrow }
+import ./crops { Crop }
 import ./plan { Plan }
 import ./search { walks_from }
-import ./town { Spot }
+import ./town { Spot, Town }
 
 // `gifts` are the arrows that it has finished. `trail` has the last house that it reached, and the
 // crossings that it has passed since.
@@ -13,6 +14,8 @@ pub fn Stroke.new(house: Spot) -> Stroke { Stroke { gifts: [], trail: [house] } 
 pub fn Stroke.giver(self) -> Spot { @trail[0] }
 
 pub fn Stroke.tip(self) -> Spot { @trail[@trail.size - 1] }
+
+pub fn Stroke.crop(self, town: Town) -> Crop { town.houses[@giver()].surplus }
 
 pub fn Stroke.is_closed(self) -> Bool { @gifts.any(gift => gift.giver() == @giver()) }
 

@@ -4,7 +4,8 @@ svg {
   width: 100%;
   height: 100%;
   background: #a9cf7a;
+  touch-action: none;
   user-select: none;
+  -webkit-user-select: none;
+  -webkit-tap-highlight-color: transparent;
 }
-
-.yard { fill: #c9e39b; stroke: #8fb862; stroke-width: 4; }

@@ -1,10 +1,14 @@
 // The map that the game is played on.
-import ../chart { Chart, yard_radius }
+import ../chart { Chart }
 import ../game
-import ../rules/town { House, Spot }
-import ./cottage { Cottage, WishList }
+import ../gestures
+import ../point { Point }
+import ../rules/town { Spot }
+import ../rules/trade { trades }
+import ./arrows { GiftArrow, Trail }
 import ./ground { Ground }
 import ./produce { Basket }
+import ./spots { Crossing, Lot }
 
 var is_upright = is_window_upright()
 
@@ -22,25 +26,58 @@ task follow_window {
   }
 }
 
+fn point_of(event: PointerEvent) -> Point {
+  @chart.point_under(Point(event.x, event.y), event.width, event.height)
+}
+
+fn spot_of(event: PointerEvent) -> Spot? { @chart.spot_at(point_of(event)) }
+
 pub view Board() {
+  live trading = trades(gestures.preview)
+
   <svg
     id="board"
     role="group"
     aria-label="The neighborhood"
     viewBox="{-@chart.width / 2.0} {-@chart.height / 2.0} {@chart.width} {@chart.height}"
+    on.pointerdown={if event.button == 0 { gestures.pointer_down(event.id, spot_of(event)) }}
+    on.pointermove={gestures.pointer_move(event.id, spot_of(event), point_of(event))}
+    on.pointerup={gestures.pointer_up(event.id, spot_of(event))}
+    on.pointercancel={gestures.cancel()}
   >
     <Ground chart={@chart} paths={game.town.paths}/>
-    for spot, house in game.town.houses key spot { <Lot spot={spot} house={house}/> }
+    if gestures.stroke is some(stroke) {
+      <Trail
+        stops={stroke.trail}
+        pointer={gestures.dragged_to}
+        crop={stroke.crop(game.town)}
+        chart={@chart}
+      />
+    }
+    for spot, place in @chart.places key spot {
+      if game.town.houses.get(spot) is some(house) {
+        <Lot
+          spot={spot}
+          house={house}
+          place={place}
+          is_trading={@trading.any(gift => gift.giver() == spot)}
+        />
+      } else {
+        <Crossing spot={spot} place={place}/>
+      }
+    }
+    for gift in gestures.preview.arrows key gift.giver() {
+      <GiftArrow gift={gift} is_trading={@trading.has(gift)} town={game.town} chart={@chart}/>
+    }
+    <BasketInHand/>
   </svg>
 }
 
-view Lot(spot: Spot, house: House) {
-  place = @chart.places[spot]
-
-  <g id="spot-{spot}" class="lot" transform="translate({place.x} {place.y})">
-    <circle class="yard" r={yard_radius}/>
-    <Cottage house={house}/>
-    <g class="surplus" transform="translate(-48 0)"><Basket crop={house.surplus}/></g>
-    <WishList wishes={house.wishes}/>
-  </g>
+// It's held above the pointer, where a finger doesn't hide it.
+view BasketInHand() {
+  if gestures.dragged_to is some(point)
+      and gestures.stroke is some(stroke)
+      and not stroke.is_closed() {
+    <g transform="translate({point.x} {point.y - 16.0})"><Basket crop={stroke.crop(game.town)}/></g>
+  }
 }

@@ -1,4 +1,5 @@
 import test_tabs { css, open_tab }
+import ../player { click_spots, drag, drawn, houses_showing, place_of }
 
 with test_tabs
 
@@ -16,4 +17,26 @@ test "the map turns to suit an upright screen" {
   expect tab.attribute(css("#spot-2"), "transform") == "translate(-259 2)"
   tab.resize(390, 800)
   expect tab.attribute(css("#spot-2"), "transform") == "translate(2 -259)"
+}
+
+test "picking up a basket lights up the houses that want it" {
+  tab = open_tab("/")
+  click_spots(tab, [0])
+  expect houses_showing(tab, ".eager") == [4]
+}
+
+test "an arrow's head is at the edge of its receiver's yard" {
+  tab = open_tab("/")
+  drag(tab, [0, 6, 4])
+  expect 80.0 < place_of(tab, "#gift-0 .head").distance(place_of(tab, "#spot-4")) < 90.0
+}
+
+test "the map marks the loop that trades, the wishes that are met and the gift that isn't wanted" {
+  tab = open_tab("/")
+  drag(tab, [0, 6, 4, 2, 0])
+  drag(tab, [3, 1, 6, 3])
+  expect drawn(tab, only: ".trading") == "0-6-4 2-0 4-2"
+  expect drawn(tab, only: ".unwanted") == "1-6-3"
+  expect houses_showing(tab, ".trading") == [0, 2, 4]
+  expect houses_showing(tab, ".tick") == [0, 1, 2, 4]
 }

@@ -16,3 +16,6 @@
 
 .window { fill: #bfe4f2; }
 .bubble { fill: #fff; }
+
+.tick { fill: #237a37; stroke: #fff; stroke-width: 2.6; stroke-linecap: round; }
+.tick path { fill: none; }

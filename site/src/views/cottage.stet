@@ -18,7 +18,8 @@ pub view Cottage(house: House) {
   </g>
 }
 
-pub view WishList(wishes: [Crop]) {
+// The wish that an arrow has promised to meet gets a tick.
+pub view WishList(wishes: [Crop], promised: Crop?) {
   width = wishes.size * wish_spacing + 8
 
   <g class="wishes" transform="translate(4 53)">
@@ -27,6 +28,9 @@ pub view WishList(wishes: [Crop]) {
     for i, wish in wishes key i {
       <g class="wish" transform="translate({(2 * i + 1 - wishes.size) * wish_spacing / 2} 0)">
         <g transform="scale(0.95)"><Vegetable crop={wish}/></g>
+        if wish == promised {
+          <g class="tick"><circle cx="10" cy="17" r="10"/><path d="M5 17 9 21 15 13"/></g>
+        }
       </g>
     }
   </g>

@@ -1,0 +1,82 @@
+// Turns drags and taps into arrows. The game hears nothing until a gesture is finished, so one
+// that's interrupted leaves the plan as it was.
+import ./game
+import ./point { Point }
+import ./rules/stroke { Stroke }
+import ./rules/town { Spot }
+
+// A pointer that's down. It's a tap until it leaves the spot where it started.
+data Press { pointer_id: Int, start: Spot, stroke: Stroke, dragged_to: Point? = none }
+
+var press: Press? = none
+
+// An arrow that has been begun, and is waiting for the next tap.
+var waiting: Stroke? = none
+
+pub live dragged_to = @press?.dragged_to
+
+pub live stroke = if @waiting is none or @dragged_to is not none {
+  @press?.stroke
+} else {
+  @waiting
+}
+
+// The plan as it would be if the player let go now.
+pub live preview = game.plan.adding(@stroke?.gifts else [])
+
+pub fn cancel() {
+  @press = none
+  @waiting = none
+}
+
+pub fn tap(spot: Spot) {
+  begun = copy @waiting else {
+    if game.town.is_house(spot) { @waiting = Stroke(spot) }
+    return
+  }
+
+  if spot == begun.giver() { return cancel() }
+  longer = begun.reaching(spot, game.plan) else return
+  if longer.gifts.is_empty() {
+    @waiting = longer
+  } else {
+    cancel()
+    game.draw(longer.gifts)
+  }
+}
+
+pub fn pointer_down(pointer_id: Int, spot: Spot?) {
+  // A second finger mustn't take over from the first.
+  if @press is some(press) and press.pointer_id != pointer_id { return }
+  start = spot else return cancel()
+  begun = if game.town.is_house(start) {
+    Stroke(start)
+  } else {
+    @waiting?.reaching(start, game.plan)
+  }
+
+  @press = begun.map(it => Press { pointer_id, start, stroke: it })
+}
+
+pub fn pointer_move(pointer_id: Int, spot: Spot?, point: Point) {
+  if edit @press is some(press) and press.pointer_id == pointer_id {
+    if press.dragged_to is none and spot == press.start { return }
+    press.dragged_to = point
+    press.stroke = press.stroke.reaching(spot else return, game.plan) else return
+  }
+}
+
+pub fn pointer_up(pointer_id: Int, spot: Spot?) {
+  ended = copy @press else return
+  if ended.pointer_id != pointer_id { return }
+  @press = none
+  if ended.dragged_to is none { return tap(ended.start) }
+
+  cancel()
+  game.draw(ended.stroke.gifts)
+
+  // An arrow that's let go on a crossing waits there, to be carried on.
+  if ended.stroke.trail.size > 1 and spot == ended.stroke.tip() {
+    @waiting = Stroke { gifts: [], trail: ended.stroke.trail }
+  }
+}

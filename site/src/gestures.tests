@@ -1,0 +1,82 @@
+import test_tabs { css, open_tab }
+import ./player { begin_drag, board, click_spots, drag, drawn, houses_showing, point_at_spot }
+
+with test_tabs
+
+test "one drag draws a whole loop" {
+  tab = open_tab("/")
+  drag(tab, [0, 6, 4, 2, 0])
+  expect drawn(tab) == "0-6-4 2-0 4-2"
+}
+
+test "clicking a giver and a receiver draws an arrow, with or without the crossing" {
+  tab = open_tab("/")
+  click_spots(tab, [0, 4, 1, 6, 3])
+  expect drawn(tab) == "0-6-4 1-6-3"
+}
+
+test "the keyboard draws arrows too" {
+  tab = open_tab("/")
+  tab.press_in("Ada has carrots, and wants garlic", "enter")
+  tab.press_in("Eli has peas, and wants carrots", "space")
+  expect drawn(tab) == "0-6-4"
+}
+
+test "a basket is put down by a click on its house or on the grass" {
+  tab = open_tab("/")
+  click_spots(tab, [0])
+  expect houses_showing(tab, ".giving") == [0]
+  click_spots(tab, [0])
+  expect houses_showing(tab, ".giving") == []
+
+  click_spots(tab, [0])
+  tab.point_at(board(), 0.0, -130.0)
+  tab.pointer_down()
+  tab.pointer_up()
+  click_spots(tab, [4])
+  expect drawn(tab) == "" and houses_showing(tab, ".giving") == [4]
+}
+
+test "a drag starts afresh, even if another basket had been picked up" {
+  tab = open_tab("/")
+  click_spots(tab, [0])
+  drag(tab, [5, 3])
+  expect drawn(tab) == "5-3" and houses_showing(tab, ".giving") == []
+}
+
+test "an arrow that's let go on a crossing can be carried on" {
+  tab = open_tab("/")
+  drag(tab, [2, 0, 6])
+  drag(tab, [6, 4])
+  expect drawn(tab) == "0-6-4 2-0"
+}
+
+test "an arrow that a drag pushes aside comes back if the drag backs up" {
+  tab = open_tab("/")
+  drag(tab, [2, 0])
+  begin_drag(tab, [0, 2])
+  expect drawn(tab) == "0-2"
+  point_at_spot(tab, 0)
+  tab.pointer_up()
+  expect drawn(tab) == "2-0"
+}
+
+test "an interrupted touch draws nothing" {
+  tab = open_tab("/")
+  tab.finger_down(board(), -259.0, 2.0)
+  tab.finger_move(board(), -133.0, -224.0)
+  expect drawn(tab) == "2-0" and tab.count(css(".trail")) == 1
+  tab.cancel_touch()
+  expect drawn(tab) == "" and tab.count(css(".trail")) == 0
+}
+
+test "a second finger doesn't disturb the first" {
+  tab = open_tab("/")
+  tab.finger_down(board(), -259.0, 2.0)
+  tab.finger_down(board(), 256.0, 6.0, finger: 2)
+  tab.finger_move(board(), 132.0, -227.0, finger: 2)
+  tab.finger_up(finger: 2)
+  tab.finger_move(board(), -133.0, -224.0)
+  tab.finger_up()
+  expect drawn(tab) == "2-0"
+}

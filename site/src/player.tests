@@ -1,0 +1,56 @@
+// What page tests use to play. The first two days have this map, with a path round the outside and
+// one from each house to the crossing. August 1's loops are 0-6-4-2-0 and 1-6-5-3-1.
+//
+//        0 Ada     1 Ben
+//     2 Cy      6      3 Dot
+//        4 Eli     5 Fay
+import test_tabs { BrowserTab, css }
+import ./point { Point }
+
+pub fn board() -> Text { css("#board") }
+
+// Where the page has drawn something, going by the "translate" that its transform starts with.
+pub fn place_of(tab: BrowserTab, selector: Str) -> Point {
+  transform = tab.attribute(css(selector), "transform") else panic("there's no transform")
+  numbers = transform.replace("translate(", "").replace(",", " ").cut(')').0.split(' ').list()
+  [x, y] = numbers.filter_map(it => it.to_float()) else panic("the transform has another form")
+  Point(x, y)
+}
+
+pub fn point_at_spot(tab: BrowserTab, spot: Int) {
+  place = place_of(tab, "#spot-{spot}")
+  tab.point_at(board(), place.x, place.y)
+}
+
+// Drags over these spots, and keeps the button down.
+pub fn begin_drag(tab: BrowserTab, spots: [Int]) {
+  point_at_spot(tab, spots[0])
+  tab.pointer_down()
+  for spot in spots[1..] { point_at_spot(tab, spot) }
+}
+
+pub fn drag(tab: BrowserTab, spots: [Int]) {
+  begin_drag(tab, spots)
+  tab.pointer_up()
+}
+
+pub fn click_spots(tab: BrowserTab, spots: [Int]) {
+  for spot in spots { drag(tab, [spot]) }
+}
+
+// The arrows on the map in their givers' order, as in "0-6-4 4-2". `only` narrows the selector.
+pub fn drawn(tab: BrowserTab, only: Str = "") -> Text {
+  houses_with(tab, "#gift-", only)
+    .map(giver => tab.attribute(css("#gift-{giver}"), "data-stops") else "")
+    .join(" ")
+}
+
+// The houses whose yards have something that matches `selector`.
+pub fn houses_showing(tab: BrowserTab, selector: Str) -> List<Int> {
+  houses_with(tab, "#spot-", " {selector}")
+}
+
+fn houses_with(tab: BrowserTab, prefix: Str, suffix: Str) -> List<Int> {
+  houses = List.filled_by(tab.count(css(".yard")), i => Int(i))
+  houses.filter(house => tab.count(css("{prefix}{house}{suffix}")) > 0)
+}

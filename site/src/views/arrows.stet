@@ -1,0 +1,44 @@
+// Drawings of finished arrows, and of the one that's being drawn.
+import ../chart { Chart }
+import ../point { Point, at_end_of, svg_points }
+import ../rules/arrow { Arrow }
+import ../rules/crops { Crop }
+import ../rules/town { Spot, Town }
+
+pub view GiftArrow(gift: Arrow, is_trading: Bool, town: Town, chart: Chart) {
+  line = chart.route_line(gift.stops)
+
+  // The shaft stops short, so that it doesn't show past the point of the head.
+  shaft = svg_points(line[..line.size - 2])
+
+  <g
+    id="gift-{gift.giver()}"
+    class="gift"
+    class.trading={is_trading}
+    class.unwanted={not gift.is_wanted(town)}
+    data-stops={gift.stops.map(stop => "{stop}").join("-")}
+    color={gift.crop(town).color}
+  >
+    <polyline class="outline" points={shaft}/>
+    <polyline class="shaft" points={shaft}/>
+    if is_trading { <polyline class="beads" points={shaft}/> }
+    <g class="head" transform={at_end_of(line)}>
+      <path class="point" d="M0 0-32-18-27 0-32 18Z"/>
+      if not gift.is_wanted(town) {
+        <circle class="refusal" cx="-50" r="14"/>
+        <path class="refusal" d="M-55-5-45 5M-45-5-55 5"/>
+      }
+    </g>
+  </g>
+}
+
+// It runs along the paths as far as it has got, and from there straight to the pointer.
+pub view Trail(stops: [Spot], pointer: Point?, crop: Crop, chart: Chart) {
+  settled = chart.route_line(stops) + [chart.places[stops[stops.size - 1]]]
+  end = pointer else settled[settled.size - 1]
+
+  <g class="trail" color={crop.color}>
+    <polyline class="outline" points={svg_points(settled + [end])}/>
+    <polyline class="shaft" points={svg_points(settled + [end])}/>
+  </g>
+}

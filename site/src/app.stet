@@ -1,8 +1,10 @@
+import ./commands
 import ./views/board { Board }
 import ./views/produce { Zucchini }
+import ./views/toolbar { Toolbar }
 
 view Page() {
-  <div class="page light">
+  <div class="page light" on.keydown={commands.press(event)}>
     <header>
       <svg class="logo" viewBox="-36 -28 72 56" aria-hidden="true">
         <g transform="rotate(-30)"><Zucchini/></g>
@@ -10,5 +12,6 @@ view Page() {
       <h1>"The Great Zucchini Exchange"</h1>
     </header>
     <main><Board/></main>
+    <Toolbar/>
   </div>
 }

@@ -9,6 +9,9 @@ pub const crossing_radius = 38.0
 // A crossing is small for a finger, so a press this near its middle counts too.
 const least_target = 52.0
 
+// A press this near the middle of a path is on it.
+const path_reach = 30.0
+
 // The room between the outermost spots and the edge of the map.
 const margin = 104.0
 
@@ -94,4 +97,8 @@ pub fn Chart.spot_at(self, point: Point) -> Spot? {
 pub fn Chart.point_under(self, pixel: Point, box_width: F64, box_height: F64) -> Point {
   scale = max(@width / box_width, @height / box_height)
   Point((pixel.x - box_width / 2.0) * scale, (pixel.y - box_height / 2.0) * scale)
+}
+
+pub fn Chart.is_on_route(self, point: Point, stops: [Spot]) -> Bool {
+  @route_line(stops).any(step => step.distance(point) <= path_reach)
 }

@@ -2,6 +2,7 @@
 // that's interrupted leaves the plan as it was.
 import ./game
 import ./point { Point }
+import ./remarks
 import ./rules/stroke { Stroke }
 import ./rules/town { Spot }
 
@@ -12,6 +13,9 @@ var press: Press? = none
 
 // An arrow that has been begun, and is waiting for the next tap.
 var waiting: Stroke? = none
+
+// What the page says while it's waiting for that tap.
+pub var prompt: Text? = none
 
 pub live dragged_to = @press?.dragged_to
 
@@ -27,22 +31,27 @@ pub live preview = game.plan.adding(@stroke?.gifts else [])
 pub fn cancel() {
   @press = none
   @waiting = none
+  @prompt = none
+}
+
+fn wait_at(trail: [Spot]) {
+  @waiting = Stroke { gifts: [], trail }
+  @prompt = remarks.on_pick_up(game.town, trail[0])
 }
 
 pub fn tap(spot: Spot) {
   begun = copy @waiting else {
-    if game.town.is_house(spot) { @waiting = Stroke(spot) }
+    if game.town.is_house(spot) { wait_at([spot]) }
     return
   }
 
   if spot == begun.giver() { return cancel() }
-  longer = begun.reaching(spot, game.plan) else return
-  if longer.gifts.is_empty() {
-    @waiting = longer
-  } else {
-    cancel()
-    game.draw(longer.gifts)
+  longer = begun.reaching(spot, game.plan) else {
+    @prompt = remarks.on_no_way(game.town, begun.giver())
+    return
   }
+
+  if longer.gifts.is_empty() { wait_at(longer.trail) } else { game.draw(longer.gifts) }
 }
 
 pub fn pointer_down(pointer_id: Int, spot: Spot?) {
@@ -76,7 +85,5 @@ pub fn pointer_up(pointer_id: Int, spot: Spot?) {
   game.draw(ended.stroke.gifts)
 
   // An arrow that's let go on a crossing waits there, to be carried on.
-  if ended.stroke.trail.size > 1 and spot == ended.stroke.tip() {
-    @waiting = Stroke { gifts: [], trail: ended.stroke.trail }
-  }
+  if ended.stroke.trail.size > 1 and spot == ended.stroke.tip() { wait_at(ended.stroke.trail) }
 }

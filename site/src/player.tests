@@ -38,6 +38,13 @@ pub fn click_spots(tab: BrowserTab, spots: [Int]) {
   for spot in spots { drag(tab, [spot]) }
 }
 
+// Draws by the keyboard, so "ae ec" is from Ada to Eli, and from Eli to Cy.
+pub fn type_initials(tab: BrowserTab, initials: Str) {
+  for initial in initials.chars {
+    if initial != ' ' { tab.press("{initial}") }
+  }
+}
+
 // The arrows on the map in their givers' order, as in "0-6-4 4-2". `only` narrows the selector.
 pub fn drawn(tab: BrowserTab, only: Str = "") -> Text {
   houses_with(tab, "#gift-", only)

@@ -11,7 +11,7 @@ import ./puzzle { Puzzle }
 import ./reasoning { Skill, can_reason_out }
 
 // Each name has its own initial, so that one key can choose a house.
-const names = "Ada Ben Cy Dot Eli Fay Gus Hal Ivy Jo Kit Lou Mae Ned Oz Pia Quin Raj"
+const names = "Ada Ben Cy Dot Eli Fay Gus Hal Ivy Jo Kit Lou Mae Ned Oz Pia"
 
 // `rows` has the number of lots in each row of the map. Those that aren't crossings are houses.
 pub table Recipe | rows: [Int] | crossings: Size | crop_kinds: Size | most_wishes: Size

@@ -25,3 +25,10 @@ pub fn Town.house_spots(self) -> List<Spot> { List.filled_by(@houses.size, i => 
 pub fn Town.neighbors(self, spot: Spot) -> List<Spot> {
   @paths.filter_map(path => path.other_end(spot))
 }
+
+pub fn Town.name(self, house: Spot) -> Str { @houses[house].name }
+
+// As in "Ada's carrots".
+pub fn Town.surplus_label(self, house: Spot) -> Text {
+  "{@name(house)}'s {@houses[house].surplus.label}"
+}

@@ -32,6 +32,17 @@ fn point_of(event: PointerEvent) -> Point {
 
 fn spot_of(event: PointerEvent) -> Spot? { @chart.spot_at(point_of(event)) }
 
+// With no basket in hand, a press on an arrow rubs it out.
+fn press(event: PointerEvent) {
+  if event.button != 0 { return }
+  if gestures.stroke is none and spot_of(event) is none {
+    gift = game.plan.arrows.first_where(it => @chart.is_on_route(point_of(event), it.stops))
+    game.erase(gift?.giver() else return)
+  } else {
+    gestures.pointer_down(event.id, spot_of(event))
+  }
+}
+
 pub view Board() {
   live trading = trades(gestures.preview)
 
@@ -40,7 +51,7 @@ pub view Board() {
     role="group"
     aria-label="The neighborhood"
     viewBox="{-@chart.width / 2.0} {-@chart.height / 2.0} {@chart.width} {@chart.height}"
-    on.pointerdown={if event.button == 0 { gestures.pointer_down(event.id, spot_of(event)) }}
+    on.pointerdown={press(event)}
     on.pointermove={gestures.pointer_move(event.id, spot_of(event), point_of(event))}
     on.pointerup={gestures.pointer_up(event.id, spot_of(event))}
     on.pointercancel={gestures.cancel()}

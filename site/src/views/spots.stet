@@ -54,6 +54,7 @@ view SpotButton(spot: Spot, place: Point, label: Str, children: view()) {
     transform="translate({place.x} {place.y})"
     on.keydown.enter={gestures.tap(spot)}
     on.keydown.space.prevent={gestures.tap(spot)}
+    on.keydown={if event.key is "Delete" | "Backspace" { game.erase(spot) }}
   >
     children()
   </g>

@@ -1,0 +1,57 @@
+import test_tabs { css, open_tab, role }
+import ./player { board, drawn, place_of, type_initials }
+
+with test_tabs
+
+test "the tally counts only houses in loops that will trade" {
+  tab = open_tab("/")
+  type_initials(tab, "ae ec")
+  expect tab.texts(css(".tally b")) == ["0/6"]
+  type_initials(tab, "ca bf")
+  expect tab.texts(css(".tally b")) == ["3/6"]
+  expect tab.texts(role(:status))
+    == ["Nobody gives until the loop is closed. Who gets Fay's tomatoes?"]
+}
+
+test "a click on an arrow rubs it out, and so does Delete on its giver" {
+  tab = open_tab("/")
+  type_initials(tab, "ae ec bf")
+  middle = place_of(tab, "#spot-6").toward(place_of(tab, "#spot-4"), 0.5)
+  tab.point_at(board(), middle.x, middle.y)
+  tab.pointer_down()
+  tab.pointer_up()
+  expect drawn(tab) == "1-6-5 4-2"
+  tab.press_in(css("#spot-1"), "delete")
+  expect drawn(tab) == "4-2"
+}
+
+test "Undo brings back what was cleared or pushed aside, and Redo goes forward again" {
+  tab = open_tab("/")
+  expect tab.is_disabled("Undo") and tab.is_disabled("Redo") and tab.is_disabled("Clear")
+  type_initials(tab, "ca ac")
+  tab.click("Clear")
+  expect drawn(tab) == ""
+  tab.click("Undo")
+  expect drawn(tab) == "0-2"
+  tab.press("ctrl+z")
+  expect drawn(tab) == "2-0"
+  tab.click("Redo")
+  expect drawn(tab) == "0-2"
+}
+
+test "drawing an arrow twice is one step" {
+  tab = open_tab("/")
+  type_initials(tab, "ca ae ca")
+  tab.click("Undo")
+  expect drawn(tab) == "2-0"
+}
+
+test "Escape puts the basket down, and the page stops asking about it" {
+  tab = open_tab("/")
+  type_initials(tab, "a")
+  expect tab.texts(role(:status)) == ["Who gets Ada's carrots?"]
+  tab.press("escape")
+  expect tab.texts(role(:status)) == [remarks.opening]
+  type_initials(tab, "ec")
+  expect drawn(tab) == "4-2"
+}

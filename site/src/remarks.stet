@@ -1,0 +1,60 @@
+// What the page says about a move.
+import ./rules/arrow { Arrow }
+import ./rules/plan { Plan }
+import ./rules/town { Spot, Town }
+import ./rules/trade { left_out, trades }
+
+pub const opening = "Drag from a house to a neighbor who's wishing for what's in its basket."
+
+pub fn on_pick_up(town: Town, house: Spot) -> Text { "Who gets {town.surplus_label(house)}?" }
+
+pub fn on_no_way(town: Town, giver: Spot) -> Text {
+  "{town.name(giver)}'s basket can't get there. It keeps to the paths, and out of other yards."
+}
+
+pub fn on_erase(town: Town, giver: Spot) -> Text { "{town.name(giver)}'s arrow is rubbed out." }
+
+// `gifts` are one stroke's arrows, in order, and there's at least one.
+pub fn on_draw(before: Plan, gifts: [Arrow]) -> Text {
+  news = state_of_chain(before.adding(gifts), gifts[0])
+  pushed_aside = before.arrows.filter(arrow => {
+    gifts.all(gift => gift.giver() != arrow.giver()) and gifts.any(gift => gift.clashes(arrow))
+  })
+
+  loser = pushed_aside.first() else return news
+  reason = if gifts.any(gift => gift.receiver() == loser.receiver()) {
+    "{before.town.name(loser.receiver())} takes only one basket"
+  } else {
+    "That path is too narrow to share"
+  }
+
+  "{reason}, so {before.town.name(loser.giver())}'s arrow gave way. {news}"
+}
+
+fn state_of_chain(plan: Plan, first: Arrow) -> Text {
+  if left_out(plan).is_empty() { return "Everyone's in a loop. Send the baskets!" }
+  chain = chain_from(plan, first)
+  if trades(plan).has(first) { return "That closes a loop of {chain.size}." }
+
+  end = chain[chain.size - 1].receiver()
+  refused = chain.first_where(gift => not gift.is_wanted(plan.town))
+    else return "Nobody gives until the loop is closed. {on_pick_up(plan.town, end)}"
+
+  refusal = on_unwanted(plan.town, refused)
+  if end == first.giver() { "The loop is closed, but won't trade. {refusal}" } else { refusal }
+}
+
+pub fn on_unwanted(town: Town, gift: Arrow) -> Text {
+  "{town.name(gift.receiver())} doesn't want {town.surplus_label(gift.giver())}."
+}
+
+// Follows the arrows until they run out or come back round. They can't circle anywhere else, since
+// no house receives twice.
+fn chain_from(plan: Plan, first: Arrow) -> List<Arrow> {
+  var chain: List<Arrow> = [first]
+  while plan.arrow_from(chain[chain.size - 1].receiver()) is some(next) and next != first {
+    chain.push(next)
+  }
+
+  chain
+}

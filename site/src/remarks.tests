@@ -1,0 +1,22 @@
+import ./rules/sample { arrows, plan_of }
+
+fn remark(before: Str, gifts: Str) -> Text { on_draw(plan_of(before), arrows(gifts)) }
+
+test "an open chain asks about the house at its far end" {
+  expect remark("12", "01") == "Nobody gives until the loop is closed. Who gets Cy's carrots?"
+}
+
+test "a closed loop is told apart from a finished puzzle, and from a loop that won't trade" {
+  expect remark("042 23", "30") == "That closes a loop of 3."
+  expect remark("01 12", "23 30") == "Everyone's in a loop. Send the baskets!"
+  expect remark("12 240", "01")
+    == "The loop is closed, but won't trade. Ada doesn't want Cy's carrots."
+}
+
+test "an arrow that's pushed aside is explained, unless its own giver chose another" {
+  expect remark("30", "03")
+    == "That path is too narrow to share, so Dot's arrow gave way. Dot doesn't want Ada's tomatoes."
+  expect remark("12 23 30", "042")
+    == "Cy takes only one basket, so Ben's arrow gave way. That closes a loop of 3."
+  expect remark("01 23 30", "042") == "That closes a loop of 3."
+}

@@ -1,0 +1,35 @@
+// The bar below the map, with the tally, the latest remark and the buttons.
+import icons { Icon }
+import ../game
+import ../gestures
+import ../rules/trade { trades }
+
+pub view Toolbar() {
+  <footer>
+    <Tally/>
+    <p role="status">{gestures.prompt else game.remark}</p>
+    <div class="buttons"><PlanningButtons/></div>
+  </footer>
+}
+
+view Tally() {
+  live trading = trades(gestures.preview).size
+  live total = game.town.houses.size
+
+  <div class="tally" style.--share="{100 * @trading / @total}%">
+    <b>"{@trading}/{@total}"</b>
+    <small>"in loops"</small>
+  </div>
+}
+
+view PlanningButtons() {
+  <button class="ghost" disabled={not game.history.can_undo()} on.click={game.undo()}>
+    <Icon name={icons.undo_2}/><span class="wordy">"Undo"</span>
+  </button>
+  <button class="ghost" disabled={not game.history.can_redo()} on.click={game.redo()}>
+    <Icon name={icons.redo_2}/><span class="wordy">"Redo"</span>
+  </button>
+  <button class="ghost" disabled={game.plan.arrows.is_empty()} on.click={game.clear()}>
+    <Icon name={icons.eraser}/><span class="wordy">"Clear"</span>
+  </button>
+}

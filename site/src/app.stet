@@ -1,5 +1,7 @@
 import ./commands
+import ./game
 import ./views/board { Board }
+import ./views/prize { Prize }
 import ./views/produce { Zucchini }
 import ./views/toolbar { Toolbar }
 
@@ -11,7 +13,10 @@ view Page() {
       </svg>
       <h1>"The Great Zucchini Exchange"</h1>
     </header>
-    <main><Board/></main>
+    <main>
+      <Board/>
+      if game.is_won { <Prize/> }
+    </main>
     <Toolbar/>
   </div>
 }

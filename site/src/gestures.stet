@@ -40,6 +40,7 @@ fn wait_at(trail: [Spot]) {
 }
 
 pub fn tap(spot: Spot) {
+  if not game.is_planning { return }
   begun = copy @waiting else {
     if game.town.is_house(spot) { wait_at([spot]) }
     return
@@ -55,6 +56,8 @@ pub fn tap(spot: Spot) {
 }
 
 pub fn pointer_down(pointer_id: Int, spot: Spot?) {
+  if not game.is_planning { return }
+
   // A second finger mustn't take over from the first.
   if @press is some(press) and press.pointer_id != pointer_id { return }
   start = spot else return cancel()

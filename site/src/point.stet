@@ -3,6 +3,8 @@ pub data Point { x: F64, y: F64 }
 
 pub fn Point.new(x: F64, y: F64) -> Point { Point { x, y } }
 
+pub fn Point.plus(self, other: Point) -> Point { Point(@x + other.x, @y + other.y) }
+
 pub fn Point.distance(self, other: Point) -> F64 { (other.x - @x).hypot(other.y - @y) }
 
 // The point that's this share of the way to `other`.
@@ -20,4 +22,16 @@ pub fn at_end_of(line: [Point]) -> Text {
   (before, end) = (line[line.size - 2], line[line.size - 1])
   degrees = (end.y - before.y).atan2(end.x - before.x).to_degrees()
   "translate({svg_points([end])}) rotate({degrees.to_fixed(0)})"
+}
+
+// The point that's this share of the way along a line, by distance.
+pub fn along(line: [Point], share: F64) -> Point {
+  lengths = List.filled_by(line.size - 1, i => line[i].distance(line[i + 1]))
+  var remaining = share * lengths.sum()
+  for i, length in lengths {
+    if remaining < length { return line[i].toward(line[i + 1], remaining / length) }
+    remaining -= length
+  }
+
+  line[line.size - 1]
 }

@@ -58,3 +58,22 @@ fn chain_from(plan: Plan, first: Arrow) -> List<Arrow> {
 
   chain
 }
+
+pub fn on_send(plan: Plan) -> Text {
+  baskets = trades(plan).size
+  if baskets == 0 { return "No loop can trade, so every basket stays home." }
+  "{baskets} baskets set off into the dusk…"
+}
+
+pub fn on_delivery(plan: Plan) -> Text {
+  names = left_out(plan).map(house => plan.town.name(house))
+  if names.size == plan.town.houses.size {
+    return "Nobody traded. There's zucchini on every porch."
+  }
+
+  match names {
+    [] => "Everyone traded, and there's no zucchini on any porch. (Better check your own.)"
+    [name] => "{name} was left out, and finds zucchini piled on the porch."
+    [.., last] => "{names[..names.size - 1].join(", ")} and {last} were left out, and find zucchini on their porches."
+  }
+}

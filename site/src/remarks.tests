@@ -20,3 +20,10 @@ test "an arrow that's pushed aside is explained, unless its own giver chose anot
     == "Cy takes only one basket, so Ben's arrow gave way. That closes a loop of 3."
   expect remark("01 23 30", "042") == "That closes a loop of 3."
 }
+
+test "the outcome names whoever was left out" {
+  expect on_delivery(plan_of("042 23 30"))
+    == "Ben was left out, and finds zucchini piled on the porch."
+  expect on_delivery(plan_of("01 140"))
+    == "Cy and Dot were left out, and find zucchini on their porches."
+}

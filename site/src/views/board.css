@@ -9,3 +9,6 @@ svg {
   -webkit-user-select: none;
   -webkit-tap-highlight-color: transparent;
 }
+
+.evening :global(.gift:not(.trading)) { opacity: 0.35; }
+.evening :global(.yard:not(.trading)) { fill: #86aba4; stroke: #54807f; transition-duration: 1.5s; }

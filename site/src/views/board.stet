@@ -6,6 +6,7 @@ import ../point { Point }
 import ../rules/town { Spot }
 import ../rules/trade { trades }
 import ./arrows { GiftArrow, Trail }
+import ./evening { Dusk, TravelingBasket }
 import ./ground { Ground }
 import ./produce { Basket }
 import ./spots { Crossing, Lot }
@@ -48,6 +49,7 @@ pub view Board() {
 
   <svg
     id="board"
+    class.evening={not game.is_planning}
     role="group"
     aria-label="The neighborhood"
     viewBox="{-@chart.width / 2.0} {-@chart.height / 2.0} {@chart.width} {@chart.height}"
@@ -57,6 +59,7 @@ pub view Board() {
     on.pointercancel={gestures.cancel()}
   >
     <Ground chart={@chart} paths={game.town.paths}/>
+    if not game.is_planning { <Dusk chart={@chart}/> }
     if gestures.stroke is some(stroke) {
       <Trail
         stops={stroke.trail}
@@ -80,7 +83,11 @@ pub view Board() {
     for gift in gestures.preview.arrows key gift.giver() {
       <GiftArrow gift={gift} is_trading={@trading.has(gift)} town={game.town} chart={@chart}/>
     }
-    <BasketInHand/>
+    if game.is_planning {
+      <BasketInHand/>
+    } else {
+      for gift in @trading key gift.giver() { <TravelingBasket gift={gift} chart={@chart}/> }
+    }
   </svg>
 }
 

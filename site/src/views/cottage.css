@@ -14,7 +14,8 @@
   paint-order: stroke;
 }
 
-.window { fill: #bfe4f2; }
+.window { fill: #bfe4f2; transition: fill 1s; }
+.window.lit { fill: #ffd23f; }
 .bubble { fill: #fff; }
 
 .tick { fill: #237a37; stroke: #fff; stroke-width: 2.6; stroke-linecap: round; }

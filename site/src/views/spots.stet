@@ -2,10 +2,11 @@
 import ../chart { crossing_radius, yard_radius }
 import ../game
 import ../gestures
-import ../point { Point }
+import ../point { Point, svg_points }
 import ../rules/stroke { Stroke }
 import ../rules/town { House, Spot }
-import ./cottage { Cottage, WishList }
+import ./cottage { Cottage, WishList, garden }
+import ./evening { ZucchiniPile }
 import ./produce { Basket }
 
 pub view Lot(spot: Spot, house: House, place: Point, is_trading: Bool) {
@@ -23,9 +24,17 @@ pub view Lot(spot: Spot, house: House, place: Point, is_trading: Bool) {
       class.eager={gestures.stroke is some(stroke) and is_eager(spot, stroke)}
       r={yard_radius}
     />
-    <Cottage house={house}/>
-    <g class="surplus" transform="translate(-48 0)"><Basket crop={house.surplus}/></g>
-    <WishList wishes={house.wishes} promised={gestures.preview.arrow_to(spot)?.crop(game.town)}/>
+    <Cottage house={house} is_lit={not game.is_planning}/>
+    if game.is_planning or not is_trading {
+      <g class="surplus" transform="translate({svg_points([garden])})">
+        <Basket crop={house.surplus}/>
+      </g>
+    }
+    if game.phase != :delivered {
+      <WishList wishes={house.wishes} promised={gestures.preview.arrow_to(spot)?.crop(game.town)}/>
+    } else if not is_trading {
+      <ZucchiniPile/>
+    }
   </SpotButton>
 }
 

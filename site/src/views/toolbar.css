@@ -28,6 +28,8 @@ p { max-height: 100%; overflow-y: auto; margin: 0; font-size: 1.05rem; line-heig
 
 .buttons { display: flex; gap: 0.25rem; }
 button { min-height: 2.75rem; white-space: nowrap; }
+.primary { min-width: 10rem; }
+.ready { box-shadow: 0 0 0 4px #f0c040; }
 
 @media (width < 62rem) {
   footer { grid-template: 4rem 2.75rem / auto minmax(0, 1fr); column-gap: 0.6rem; padding-inline: 0.6rem; }

@@ -2,13 +2,21 @@
 import icons { Icon }
 import ../game
 import ../gestures
-import ../rules/trade { trades }
+import ../rules/trade { left_out, trades }
 
 pub view Toolbar() {
   <footer>
     <Tally/>
     <p role="status">{gestures.prompt else game.remark}</p>
-    <div class="buttons"><PlanningButtons/></div>
+    <div class="buttons">
+      match game.phase {
+        :planning => <PlanningButtons/>
+        :delivering => <button class="primary" disabled>"Night is falling…"</button>
+        :delivered => <button class="primary" autofocus on.click={game.replan()}>
+          "Back to the plan"
+        </button>
+      }
+    </div>
   </footer>
 }
 
@@ -31,5 +39,8 @@ view PlanningButtons() {
   </button>
   <button class="ghost" disabled={game.plan.arrows.is_empty()} on.click={game.clear()}>
     <Icon name={icons.eraser}/><span class="wordy">"Clear"</span>
+  </button>
+  <button class="primary" class.ready={left_out(game.plan).is_empty()} on.click={game.send()}>
+    "Send the baskets"
   </button>
 }

@@ -11,3 +11,4 @@
 }
 
 body, dialog { background: var(--paper); color: var(--ink); }
+dialog h2 { font-size: 1.6rem; font-weight: 700; color: #245c2e; }

@@ -1,7 +1,10 @@
 // The state of the game, and everything that changes it.
+import storage
 import extra/undo as steps
+import ./days
+import ./diary { Diary }
 import ./gestures
-import ./puzzles/august { puzzle_for }
+import ./puzzles/august { Day, puzzle_for }
 import ./remarks
 import ./rules/arrow { Arrow }
 import ./rules/plan { Plan }
@@ -10,8 +13,11 @@ import ./rules/trade { left_out, trades }
 
 pub type Phase = planning | delivering | delivered
 
-pub var puzzle = puzzle_for(1)
-pub var plan = @puzzle.blank_plan()
+live saved = storage.slot("diary", Diary {}, on.outside_change: follow_other_tab())
+
+pub var day: Day = days.in_address() else @saved.value.latest_day
+pub var puzzle = puzzle_for(@day)
+pub var plan = saved_plan()
 pub var history = steps.History<Plan>.new()
 pub var remark: Text = remarks.opening
 pub var phase = Phase.planning
@@ -19,9 +25,30 @@ pub var phase = Phase.planning
 // How far the baskets have gone, from 0 to 1.
 pub var journey = 0.0
 
+pub live progress = @saved.value
 pub live town = @plan.town
 pub live is_planning = @phase == :planning
 pub live is_won = @phase == :delivered and left_out(@plan).is_empty()
+
+// Saved arrows are drawn afresh, so they're held to the same rules as new ones.
+fn saved_plan() -> Plan { @puzzle.blank_plan().adding(@saved.value.entry(@day).arrows) }
+
+fn save_plan() {
+  (today, arrows) = (@day, copy @plan.arrows)
+  @saved.change(it => it.note_arrows(today, arrows))
+}
+
+fn follow_other_tab() {
+  if saved_plan() != @plan { open(@day) }
+}
+
+pub fn open(chosen: Day) {
+  @day = chosen
+  @puzzle = puzzle_for(chosen)
+  @plan = saved_plan()
+  @history.clear()
+  enter(:planning, remarks.opening)
+}
 
 pub fn draw(gifts: [Arrow]) {
   if gifts.is_empty() { return }
@@ -56,6 +83,8 @@ pub fn redo() {
 
 pub fn send() {
   if not @is_planning { return }
+  (today, unlucky) = (@day, left_out(@plan).size)
+  @saved.change(it => it.note_outcome(today, unlucky))
   @journey = 0.0
   enter(:delivering, remarks.on_send(@plan))
 }
@@ -83,4 +112,5 @@ fn enter(next: Phase, news: Str) {
   gestures.cancel()
   @phase = next
   @remark = news
+  if next == :planning { save_plan() }
 }

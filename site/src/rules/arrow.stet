@@ -1,8 +1,10 @@
 // One promised gift, and the way that its basket would go.
+import json { Json }
 import ./crops { Crop }
 import ./town { Footpath, Spot, Town }
 
 pub data Arrow { stops: List<Spot> } where stops.size >= 2
+Arrow is Json
 
 pub fn Arrow.giver(self) -> Spot { @stops[0] }
 

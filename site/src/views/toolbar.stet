@@ -1,7 +1,9 @@
 // The bar below the map, with the tally, the latest remark and the buttons.
 import icons { Icon }
+import ../days
 import ../game
 import ../gestures
+import ../puzzles/august { Day }
 import ../rules/trade { left_out, trades }
 
 pub view Toolbar() {
@@ -12,9 +14,7 @@ pub view Toolbar() {
       match game.phase {
         :planning => <PlanningButtons/>
         :delivering => <button class="primary" disabled>"Night is falling…"</button>
-        :delivered => <button class="primary" autofocus on.click={game.replan()}>
-          "Back to the plan"
-        </button>
+        :delivered => <OutcomeButtons/>
       }
     </div>
   </footer>
@@ -43,4 +43,15 @@ view PlanningButtons() {
   <button class="primary" class.ready={left_out(game.plan).is_empty()} on.click={game.send()}>
     "Send the baskets"
   </button>
+}
+
+view OutcomeButtons() {
+  if game.is_won and Day.of(game.day + 1) is some(tomorrow) {
+    <button class="ghost" on.click={game.replan()}>"Back to the plan"</button>
+    <button class="primary" autofocus on.click={days.go_to(tomorrow)}>
+      "On to August {tomorrow}"
+    </button>
+  } else {
+    <button class="primary" autofocus on.click={game.replan()}>"Back to the plan"</button>
+  }
 }

@@ -1,0 +1,88 @@
+import test_tabs { css, open_blank_tab, open_tab, wait }
+import ./player { begin_drag, drawn, type_initials }
+
+with test_tabs
+
+test "a win leads on to the next day, and Back returns to the arrows that won" {
+  tab = open_tab("/")
+  type_initials(tab, "ae ec ca bf fd db s")
+  wait(4s)
+  tab.click("On to August 2")
+  expect tab.address() == "/?day=2" and drawn(tab) == "" and tab.is_disabled("Undo")
+  expect tab.is_visible("Ada has radishes, and wants eggplants or garlic")
+  tab.back()
+  expect drawn(tab) == "0-6-4 1-6-5 2-0 3-1 4-2 5-3"
+}
+
+test "the calendar keeps each day's best outcome, and opens any day" {
+  tab = open_tab("/")
+  type_initials(tab, "ae ec ca bf fd db s")
+  tab.press("ctrl+z")
+  tab.press("s")
+  tab.visit("/?day=2")
+  type_initials(tab, "be ef fd db s")
+  tab.click("August 2")
+  expect tab.is_visible("1 of 31 ribbons") and tab.count(css(".day .ribbon")) == 1
+  expect tab.is_visible("August 1, ribbon won") and tab.is_visible("August 2, 2 left out")
+  tab.click("August 31, not sent yet")
+  wait(4s)
+  expect tab.texts(css(".tally b")) == ["0/16"] and tab.count(css(".pile")) == 0
+}
+
+test "a later visit picks up where the last one left off" {
+  tab = open_tab("/?day=2")
+  type_initials(tab, "be ef")
+  tab.visit("/")
+  expect tab.address() == "/?day=2" and drawn(tab) == "1-6-4 4-5"
+}
+
+test "a day that isn't in August opens the first" {
+  tab = open_tab("/?day={each("0", "32", "soon")}")
+  expect tab.address() == "/?day=1" and tab.is_visible("August 1")
+}
+
+test "two tabs on different days don't lose each other's arrows" {
+  (first, second) = (open_tab("/?day=1"), open_tab("/?day=2"))
+  type_initials(first, "ae")
+  type_initials(second, "be")
+  type_initials(first, "ec")
+  second.reload()
+  first.reload()
+  expect drawn(first) == "0-6-4 4-2" and drawn(second) == "1-6-4"
+}
+
+test "two tabs on the same day share one plan" {
+  (first, second) = (open_tab("/"), open_tab("/"))
+  type_initials(first, "ae")
+  type_initials(second, "ec")
+  expect drawn(first) == "0-6-4 4-2" and drawn(second) == "0-6-4 4-2"
+  expect first.is_disabled("Undo") and second.is_enabled("Undo")
+}
+
+test "saved arrows that break the rules are dropped" {
+  tab = open_blank_tab()
+  tab.store(
+    :local,
+    "diary",
+    `{"entries":[[1,{"arrows":[{"stops":[0,2]},{"stops":[2,0]},{"stops":[1,99]}]}]]}`,
+  )
+  tab.visit("/")
+  expect drawn(tab) == "2-0"
+}
+
+test "the game goes on when nothing can be saved" {
+  tab = open_tab("/")
+  tab.set_storage_full(true)
+  type_initials(tab, "ae ec")
+  expect drawn(tab) == "0-6-4 4-2"
+}
+
+test "going back to a smaller day in the middle of a drag draws nothing" {
+  tab = open_tab("/")
+  tab.click("August 1")
+  tab.click("August 31, not sent yet")
+  begin_drag(tab, [15, 14])
+  tab.back()
+  tab.pointer_up()
+  expect drawn(tab) == "" and tab.count(css(".yard")) == 6
+}

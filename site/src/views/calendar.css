@@ -1,0 +1,24 @@
+.calendar { width: 34rem; }
+
+header, footer { display: flex; align-items: center; justify-content: space-between; gap: 1rem; }
+h2, p { margin: 0; }
+
+.month { display: grid; grid-template-columns: repeat(7, minmax(0, 1fr)); gap: 0.25rem; margin-block: 1rem; }
+
+.day {
+  display: grid;
+  grid-template: auto minmax(0, 1fr) / minmax(0, 1fr);
+  gap: 0;
+  height: 3.9rem;
+  padding: 0.15rem 0.2rem;
+  border: 1.5px solid #dccfa6;
+  border-radius: 0.5rem;
+  background: #fff;
+  text-align: start;
+}
+
+.day:hover { background: #f1f9df; }
+.day[aria-current] { border-color: #2c7438; background: #dff0bf; }
+
+.mark { display: flex; align-items: end; justify-content: center; height: 100%; font-size: 0.75rem; }
+.mark svg { min-width: 0; height: 100%; }

@@ -1,0 +1,60 @@
+// The month's neighborhoods, and how each has gone.
+import widgets/dialog
+import ../days
+import ../game
+import ../puzzles/august { Day, last_day }
+import ./prize { Ribbon }
+import ./produce { Zucchini }
+
+pub view Calendar(on.close) {
+  <dialog.Dialog class="calendar" aria-label="August" on.close={on.close()}>
+    <header>
+      <h2>"August"</h2>
+      <p>"{game.progress.ribbon_count()} of {last_day} ribbons"</p>
+    </header>
+    <div class="month">
+      for day in 1..=last_day {
+        <DayButton
+          day={day}
+          on.choose={
+            days.go_to(day)
+            on.close()
+          }
+        />
+      }
+    </div>
+    <footer>
+      <small>"The neighborhoods grow as the month goes on."</small>
+      <button on.click={on.close()}>"Close"</button>
+    </footer>
+  </dialog.Dialog>
+}
+
+view DayButton(day: Day, on.choose) {
+  left_out = game.progress.entry(day).fewest_left_out
+  outcome = match left_out {
+    none => "not sent yet"
+    some(0) => "ribbon won"
+    some(count) => "{count} left out"
+  }
+
+  <button
+    class="plain day"
+    aria-label="August {day}, {outcome}"
+    aria-current={if day == game.day { "date" }}
+    autofocus={day == game.day}
+    on.click={on.choose()}
+  >
+    <b>"{day}"</b>
+    <span class="mark">
+      if left_out == 0 {
+        <Ribbon/>
+      } else if left_out is some(count) {
+        <svg viewBox="-30 -30 60 60" aria-hidden="true">
+          <g transform="rotate(-45)"><Zucchini/></g>
+        </svg>
+        "{count}"
+      }
+    </span>
+  </button>
+}

@@ -3,12 +3,13 @@ import widgets/shortcuts { Command, Listener }
 import ./game
 import ./gestures
 
-pub type Order = put_down | undo | redo | send
+pub type Order = put_down | undo | redo | hint | send
 
 pub const commands: List<Command<Order>> = [
   Command { id: :put_down, label: "Put the basket down", keys: "escape" },
   Command { id: :undo, label: "Undo", keys: "mod+z" },
   Command { id: :redo, label: "Redo", keys: "mod+shift+z" },
+  Command { id: :hint, label: "Hint", keys: "?" },
   Command { id: :send, label: "Send the baskets", keys: "s" },
 ]
 
@@ -20,6 +21,7 @@ pub fn press(key: KeyEvent) {
     :put_down => gestures.cancel()
     :undo => game.undo()
     :redo => game.redo()
+    :hint => game.show_hint()
     :send => game.send()
   }
 }

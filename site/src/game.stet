@@ -4,6 +4,7 @@ import extra/undo as steps
 import ./days
 import ./diary { Diary }
 import ./gestures
+import ./hints { Hint, hint_for }
 import ./puzzles/august { Day, puzzle_for }
 import ./remarks
 import ./rules/arrow { Arrow }
@@ -20,6 +21,7 @@ pub var puzzle = puzzle_for(@day)
 pub var plan = saved_plan()
 pub var history = steps.History<Plan>.new()
 pub var remark: Text = remarks.opening
+pub var hint: Hint? = none
 pub var phase = Phase.planning
 
 // How far the baskets have gone, from 0 to 1.
@@ -81,6 +83,13 @@ pub fn redo() {
   if @history.redo(edit @plan) { enter(:planning, "Redone.") }
 }
 
+pub fn show_hint() {
+  if not @is_planning { return }
+  gestures.cancel()
+  @hint = hint_for(@plan, @puzzle.solution)
+  @remark = @hint?.words else remarks.all_in_loops
+}
+
 pub fn send() {
   if not @is_planning { return }
   (today, unlucky) = (@day, left_out(@plan).size)
@@ -110,6 +119,7 @@ task deliver {
 // Every change ends here, so a gesture never outlives the plan that it began on.
 fn enter(next: Phase, news: Str) {
   gestures.cancel()
+  @hint = none
   @phase = next
   @remark = news
   if next == :planning { save_plan() }

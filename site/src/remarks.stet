@@ -5,6 +5,7 @@ import ./rules/town { Spot, Town }
 import ./rules/trade { left_out, trades }
 
 pub const opening = "Drag from a house to a neighbor who's wishing for what's in its basket."
+pub const all_in_loops = "Everyone's in a loop. Send the baskets!"
 
 pub fn on_pick_up(town: Town, house: Spot) -> Text { "Who gets {town.surplus_label(house)}?" }
 
@@ -32,7 +33,7 @@ pub fn on_draw(before: Plan, gifts: [Arrow]) -> Text {
 }
 
 fn state_of_chain(plan: Plan, first: Arrow) -> Text {
-  if left_out(plan).is_empty() { return "Everyone's in a loop. Send the baskets!" }
+  if left_out(plan).is_empty() { return all_in_loops }
   chain = chain_from(plan, first)
   if trades(plan).has(first) { return "That closes a loop of {chain.size}." }
 

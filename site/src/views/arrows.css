@@ -9,6 +9,10 @@ polyline { fill: none; }
 .unwanted { color: #d9d4c9; }
 .refusal { fill: #b3261e; stroke: #fff; stroke-width: 3; }
 
+.glow { stroke: #ffe14d; stroke-width: 44; }
+.erase .glow { stroke: #ff8a7a; }
+.sketch { fill: none; stroke: var(--ink); stroke-width: 5; }
+
 .beads { stroke: #fff; stroke-width: 6; stroke-dasharray: 0 18; }
 
 @media (prefers-reduced-motion: no-preference) {

@@ -1,5 +1,6 @@
 // Drawings of finished arrows, and of the one that's being drawn.
 import ../chart { Chart }
+import ../hints { Hint }
 import ../point { Point, at_end_of, svg_points }
 import ../rules/arrow { Arrow }
 import ../rules/crops { Crop }
@@ -16,7 +17,7 @@ pub view GiftArrow(gift: Arrow, is_trading: Bool, town: Town, chart: Chart) {
     class="gift"
     class.trading={is_trading}
     class.unwanted={not gift.is_wanted(town)}
-    data-stops={gift.stops.map(stop => "{stop}").join("-")}
+    data-stops={stops_of(gift)}
     color={gift.crop(town).color}
   >
     <polyline class="outline" points={shaft}/>
@@ -42,3 +43,18 @@ pub view Trail(stops: [Spot], pointer: Point?, crop: Crop, chart: Chart) {
     <polyline class="shaft" points={svg_points(settled + [end])}/>
   </g>
 }
+
+// It lights up the paths of an arrow to draw, or of one to rub out.
+pub view HintMark(hint: Hint, chart: Chart) {
+  line = chart.route_line(hint.arrow.stops)
+
+  <g class="hint {hint.advice.name}" data-stops={stops_of(hint.arrow)}>
+    <polyline class="glow" points={svg_points(line)}/>
+    if hint.advice == :draw {
+      <polyline class="sketch" points={svg_points(line)} stroke-dasharray="2 12"/>
+      <path class="sketch" d="M-22-12-5 0-22 12" transform={at_end_of(line)}/>
+    }
+  </g>
+}
+
+fn stops_of(arrow: Arrow) -> Text { arrow.stops.map(stop => "{stop}").join("-") }

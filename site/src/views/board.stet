@@ -5,7 +5,7 @@ import ../gestures
 import ../point { Point }
 import ../rules/town { Spot }
 import ../rules/trade { trades }
-import ./arrows { GiftArrow, Trail }
+import ./arrows { GiftArrow, HintMark, Trail }
 import ./evening { Dusk, TravelingBasket }
 import ./ground { Ground }
 import ./produce { Basket }
@@ -60,6 +60,7 @@ pub view Board() {
   >
     <Ground chart={@chart} paths={game.town.paths}/>
     if not game.is_planning { <Dusk chart={@chart}/> }
+    if game.hint is some(hint) { <HintMark hint={hint} chart={@chart}/> }
     if gestures.stroke is some(stroke) {
       <Trail
         stops={stroke.trail}

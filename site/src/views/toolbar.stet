@@ -40,6 +40,9 @@ view PlanningButtons() {
   <button class="ghost" disabled={game.plan.arrows.is_empty()} on.click={game.clear()}>
     <Icon name={icons.eraser}/><span class="wordy">"Clear"</span>
   </button>
+  <button class="ghost" on.click={game.show_hint()}>
+    <Icon name={icons.lightbulb}/><span class="wordy">"Hint"</span>
+  </button>
   <button class="primary" class.ready={left_out(game.plan).is_empty()} on.click={game.send()}>
     "Send the baskets"
   </button>

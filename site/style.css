@@ -11,4 +11,5 @@
 }
 
 body, dialog { background: var(--paper); color: var(--ink); }
-dialog h2 { font-size: 1.6rem; font-weight: 700; color: #245c2e; }
+h2 { font: 700 1.6rem var(--font-heading); color: #245c2e; }
+button:not(.primary, .ghost, .plain) { background: #f1e6c3; }

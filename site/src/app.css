@@ -1,6 +1,6 @@
 .page {
   display: grid;
-  grid-template: auto minmax(14rem, 1fr) auto / minmax(0, 1fr);
+  grid-template: auto minmax(10rem, 1fr) auto / minmax(0, 1fr);
   height: 100dvh;
   background: var(--paper);
   color: var(--ink);
@@ -18,7 +18,7 @@ header {
 h1 { flex: 1; margin: 0; font-size: 1.55rem; font-weight: 700; line-height: 1.05; color: #245c2e; }
 main { position: relative; }
 
-@media (width < 44rem) {
+@media (width < 44rem), (height < 30rem) {
   header { gap: 0.25rem; padding: 0.4rem 0.6rem; }
   .logo { width: 2rem; }
   h1 { font-size: 1rem; }

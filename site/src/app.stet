@@ -1,30 +1,43 @@
+// The Great Zucchini Exchange: draw closed loops of garden gifts, so that nobody gets zucchini.
 import icons { Icon }
 import ./commands
 import ./game
 import ./views/board { Board }
 import ./views/calendar { Calendar }
+import ./views/help { Help, Notice }
 import ./views/prize { Prize }
 import ./views/produce { Zucchini }
 import ./views/toolbar { Toolbar }
 
-view Page() {
-  var shows_calendar = false
+type Popup = calendar | help
 
+var popup: Popup? = none
+
+view Page() {
   <div class="page light" on.keydown={commands.press(event)}>
-    <header>
-      <svg class="logo" viewBox="-36 -28 72 56" aria-hidden="true">
-        <g transform="rotate(-30)"><Zucchini/></g>
-      </svg>
-      <h1>"The Great Zucchini Exchange"</h1>
-      <button on.click={@shows_calendar = true}>
-        <Icon name={icons.calendar_days}/>"August {game.day}"
-      </button>
-    </header>
+    <Header/>
     <main>
       <Board/>
+      if game.day == 1 and game.is_planning { <Notice/> }
       if game.is_won { <Prize/> }
     </main>
     <Toolbar/>
-    if @shows_calendar { <Calendar on.close={@shows_calendar = false}/> }
+    if @popup == :calendar { <Calendar on.close={@popup = none}/> }
+    if @popup == :help { <Help on.close={@popup = none}/> }
   </div>
+}
+
+view Header() {
+  <header>
+    <svg class="logo" viewBox="-36 -28 72 56" aria-hidden="true">
+      <g transform="rotate(-30)"><Zucchini/></g>
+    </svg>
+    <h1>"The Great Zucchini Exchange"</h1>
+    <button on.click={@popup = :calendar}>
+      <Icon name={icons.calendar_days}/>"August {game.day}"
+    </button>
+    <button class="ghost icon" aria-label="How to play" on.click={@popup = :help}>
+      <Icon name={icons.circle_question_mark}/>
+    </button>
+  </header>
 }

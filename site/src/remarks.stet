@@ -4,7 +4,9 @@ import ./rules/plan { Plan }
 import ./rules/town { Spot, Town }
 import ./rules/trade { left_out, trades }
 
-pub const opening = "Drag from a house to a neighbor who's wishing for what's in its basket."
+pub const opening =
+  "Drag each basket to a neighbor who's wishing for it, until every house is in a closed loop."
+
 pub const all_in_loops = "Everyone's in a loop. Send the baskets!"
 
 pub fn on_pick_up(town: Town, house: Spot) -> Text { "Who gets {town.surplus_label(house)}?" }

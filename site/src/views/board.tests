@@ -5,7 +5,7 @@ with test_tabs
 
 test "each house shows its name, its surplus and its wishes" {
   tab = open_tab("/")
-  expect tab.texts(css(".cottage")) == ["Ada", "Ben", "Cy", "Dot", "Eli", "Fay"]
+  expect tab.texts(css("#board .cottage")) == ["Ada", "Ben", "Cy", "Dot", "Eli", "Fay"]
   expect tab.count(css("#spot-0 .surplus [data-crop=carrot]")) == 3
   expect tab.attribute(css("#spot-0 .wish .vegetable"), "data-crop") == "garlic"
   expect tab.attribute(css("#spot-5 .wish .vegetable"), "data-crop") == "corn"

@@ -31,13 +31,13 @@ button { min-height: 2.75rem; white-space: nowrap; }
 .primary { min-width: 10rem; }
 .ready { box-shadow: 0 0 0 4px #f0c040; }
 
-@media (width < 62rem) {
+@media (width < 62rem) and (orientation: portrait) {
   footer { grid-template: 4rem 2.75rem / auto minmax(0, 1fr); column-gap: 0.6rem; padding-inline: 0.6rem; }
   .buttons { grid-column: span 2; }
   .primary { flex: 1; }
 }
 
-@media (width < 44rem) {
+@media (width < 44rem), (width < 62rem) and (orientation: landscape) {
   p { font-size: 0.85rem; }
   .wordy { position: absolute; clip-path: inset(50%); }
 }

@@ -1,0 +1,35 @@
+import test_tabs { css, open_tab }
+import ./player { drawn, type_initials }
+
+with test_tabs
+
+test "keys don't reach the map while the instructions are open" {
+  tab = open_tab("/")
+  tab.click("How to play")
+  type_initials(tab, "ae")
+  tab.click("Close")
+  type_initials(tab, "bf")
+  expect drawn(tab) == "1-6-5"
+}
+
+test "the largest neighborhood and every button fit on a phone" {
+  (width, height) = each((360, 700), (800, 390))
+  tab = open_tab("/?day=31")
+  tab.resize(width, height)
+  expect not tab.overflows_horizontally(css("html"))
+  for box in tab.bounding_boxes(css(".yard, button")) {
+    expect box.x >= 0.0 and box.x + box.width <= F64(width)
+    expect box.y >= 0.0 and box.y + box.height <= F64(height)
+  }
+}
+
+test "the first day's notice covers no house" {
+  tab = open_tab("/")
+  notice = tab.bounding_box(css("aside"))
+  expect not tab.bounding_boxes(css(".yard")).any(yard => yard.overlaps(notice))
+}
+
+test "the page survives random use" {
+  set_time_limit(120s)
+  open_tab("/?day=8").run_random_steps(60)
+}

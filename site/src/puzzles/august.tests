@@ -54,3 +54,9 @@ test "a plan that leaves somebody out can't be a puzzle's solution" {
   expect Puzzle.checked(plan_of("042 23 30"), []) is none
   expect Puzzle.checked(plan_of("01 12 23 30"), []) is not none
 }
+
+test "every day's shortest answer has two arrows that meet at a crossing" {
+  blank = puzzle_for(each(1..=31)).blank_plan()
+  crossings = (completion(blank) else []).flat_map(gift => gift.stops[1..gift.stops.size - 1])
+  expect Set.of(crossings).size < crossings.size
+}

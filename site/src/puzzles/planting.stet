@@ -4,7 +4,7 @@ import random { Rng }
 import ../rules/arrow { Arrow }
 import ../rules/crops { Crop }
 import ../rules/plan { Plan }
-import ../rules/search { all_arrows, one_arrow_each }
+import ../rules/search { all_arrows, completion, one_arrow_each }
 import ../rules/town { House, Town }
 import ./layout { lay_out }
 import ./puzzle { Puzzle }
@@ -26,7 +26,8 @@ pub table Recipe | rows: [Int] | crossings: Size | crop_kinds: Size | most_wishe
   parish  | [5, 6, 5, 6] | 6 | 7 | 3 | :expert
 }
 
-// Returns none if this attempt has no room for loops through every house, or would need a guess.
+// Returns none if this attempt has no room for loops through every house, has too much room, or
+// would need a guess.
 pub fn plant(recipe: Recipe, edit rng: Rng) -> Puzzle? {
   layout = lay_out(recipe.rows, recipe.crossings, edit rng)
   houses = settle(layout.places.size - recipe.crossings, recipe.crop_kinds, edit rng)
@@ -36,7 +37,7 @@ pub fn plant(recipe: Recipe, edit rng: Rng) -> Puzzle? {
   rng.shuffle(edit gifts)
   loops = try one_arrow_each(town.house_spots(), gifts)
   for gift in loops { town.houses[gift.receiver()].wishes = [gift.crop(town)] }
-  if not can_reason_out(town, recipe.skill) { return none }
+  if not is_crowded(town, recipe) or not can_reason_out(town, recipe.skill) { return none }
   for gift in gifts { add_decoy(edit town, gift, recipe) }
 
   // Otherwise the first wish on each list would give the solution away.
@@ -55,6 +56,14 @@ fn settle(house_count: Size, crop_kinds: Size, edit rng: Rng) -> List<House> {
 
 fn is_worth_giving(gift: Arrow, town: Town) -> Bool {
   gift.crop(town) != town.houses[gift.receiver()].surplus
+}
+
+// Narrow paths only matter where arrows meet, so enough of them have to meet at crossings even when
+// they take the shortest routes that they can.
+fn is_crowded(town: Town, recipe: Recipe) -> Bool {
+  gifts = completion(Plan(town)) else return false
+  visits = gifts.flat_map(gift => gift.stops.filter(stop => not town.is_house(stop)))
+  visits.size - Set.of(visits).size >= recipe.crossings.ceil_div(3)
 }
 
 // Has the gift's receiver wish for it too, if the puzzle can still be reasoned out afterward.

@@ -16,7 +16,12 @@ header {
 
 .logo { flex: none; width: 2.75rem; }
 h1 { flex: 1; margin: 0; font-size: 1.55rem; font-weight: 700; line-height: 1.05; color: #245c2e; }
-main { position: relative; }
+main { position: relative; overflow: clip; background: #a9cf7a; }
+
+/* This leaves room for the first day's notice, which help.css shows at the same sizes. */
+@media (width >= 78rem) and (height >= 34rem) {
+  .first-day { --board-margin: 17rem; }
+}
 
 @media (width < 44rem), (height < 30rem) {
   header { gap: 0.25rem; padding: 0.4rem 0.6rem; }

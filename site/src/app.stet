@@ -16,7 +16,7 @@ var popup: Popup? = none
 view Page() {
   <div class="page light" on.keydown={commands.press(event)}>
     <Header/>
-    <main>
+    <main class.first-day={game.day == 1}>
       <Board/>
       if game.day == 1 and game.is_planning { <Notice/> }
       if game.is_won { <Prize/> }

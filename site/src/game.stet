@@ -99,7 +99,7 @@ pub fn send() {
 }
 
 pub fn replan() {
-  enter(:planning, "Click an arrow to rub it out, or draw another over it.")
+  enter(:planning, "Tap an arrow to erase it, or draw another over it.")
 }
 
 task deliver {

@@ -13,7 +13,7 @@ test "the tally counts only houses in loops that will trade" {
     == ["Nobody gives until the loop is closed. Who gets Fay's tomatoes?"]
 }
 
-test "a click on an arrow rubs it out, and so does Delete on its giver" {
+test "a click on an arrow erases it, and so does Delete on its giver" {
   tab = open_tab("/")
   type_initials(tab, "ae ec bf")
   middle = place_of(tab, "#spot-6").toward(place_of(tab, "#spot-4"), 0.5)

@@ -5,7 +5,10 @@ pub fn Point.new(x: F64, y: F64) -> Point { Point { x, y } }
 
 pub fn Point.plus(self, other: Point) -> Point { Point(@x + other.x, @y + other.y) }
 
-pub fn Point.distance(self, other: Point) -> F64 { (other.x - @x).hypot(other.y - @y) }
+pub fn Point.distance(self, other: Point) -> F64 {
+  (across, down) = (other.x - @x, other.y - @y)
+  (across * across + down * down).sqrt()
+}
 
 // The point that's this share of the way to `other`.
 pub fn Point.toward(self, other: Point, share: F64) -> Point {

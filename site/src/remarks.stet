@@ -15,7 +15,7 @@ pub fn on_no_way(town: Town, giver: Spot) -> Text {
   "{town.name(giver)}'s basket can't get there. It keeps to the paths, and out of other yards."
 }
 
-pub fn on_erase(town: Town, giver: Spot) -> Text { "{town.name(giver)}'s arrow is rubbed out." }
+pub fn on_erase(town: Town, giver: Spot) -> Text { "{town.name(giver)}'s arrow is erased." }
 
 // `gifts` are one stroke's arrows, in order, and there's at least one.
 pub fn on_draw(before: Plan, gifts: [Arrow]) -> Text {

@@ -44,7 +44,7 @@ pub view Trail(stops: [Spot], pointer: Point?, crop: Crop, chart: Chart) {
   </g>
 }
 
-// It lights up the paths of an arrow to draw, or of one to rub out.
+// It lights up the paths of an arrow to draw, or of one to erase.
 pub view HintMark(hint: Hint, chart: Chart) {
   line = chart.route_line(hint.arrow.stops)
 

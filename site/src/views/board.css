@@ -1,9 +1,9 @@
 svg {
   position: absolute;
-  inset: 0;
-  width: 100%;
+  inset: 0 var(--board-margin, 0px);
+  width: calc(100% - 2 * var(--board-margin, 0px));
   height: 100%;
-  background: #a9cf7a;
+  overflow: visible;
   touch-action: none;
   user-select: none;
   -webkit-user-select: none;

@@ -33,7 +33,7 @@ fn point_of(event: PointerEvent) -> Point {
 
 fn spot_of(event: PointerEvent) -> Spot? { @chart.spot_at(point_of(event)) }
 
-// With no basket in hand, a press on an arrow rubs it out.
+// With no basket in hand, a press on an arrow erases it.
 fn press(event: PointerEvent) {
   if event.button != 0 { return }
   if gestures.stroke is none and spot_of(event) is none {
@@ -61,6 +61,9 @@ pub view Board() {
     <Ground chart={@chart} paths={game.town.paths}/>
     if not game.is_planning { <Dusk chart={@chart}/> }
     if game.hint is some(hint) { <HintMark hint={hint} chart={@chart}/> }
+    for gift in gestures.preview.arrows key gift.giver() {
+      <GiftArrow gift={gift} is_trading={@trading.has(gift)} town={game.town} chart={@chart}/>
+    }
     if gestures.stroke is some(stroke) {
       <Trail
         stops={stroke.trail}
@@ -80,9 +83,6 @@ pub view Board() {
       } else {
         <Crossing spot={spot} place={place}/>
       }
-    }
-    for gift in gestures.preview.arrows key gift.giver() {
-      <GiftArrow gift={gift} is_trading={@trading.has(gift)} town={game.town} chart={@chart}/>
     }
     if game.is_planning {
       <BasketInHand/>

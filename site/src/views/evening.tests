@@ -46,7 +46,7 @@ test "leaving nobody out wins the ribbon" {
   expect tab.is_visible(role(:img, "A blue ribbon"))
 }
 
-test "arrows can't be drawn or rubbed out until the player goes back to the plan" {
+test "arrows can't be drawn or erased until the player goes back to the plan" {
   tab = send("ae ec ca")
   type_initials(tab, "bf")
   drag(tab, [5, 3])

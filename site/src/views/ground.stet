@@ -41,8 +41,8 @@ fn scatter(places: [Point], path_points: [Point]) -> List<Plant> {
   var plants = List<Plant>()
   for _ in 0..seeds_sown {
     at = Point((rng.float() * 2.0 - 1.0) * reach, (rng.float() * 2.0 - 1.0) * reach)
-    room = min(nearest(places, at) - yard_radius, nearest(path_points, at) - 20.0)
     if plants.any(other => other.at.distance(at) < 76.0) { continue }
+    room = min(nearest(places, at) - yard_radius, nearest(path_points, at) - 20.0)
     species = rng.choice(Species.all.filter(it => it.room <= room)) else continue
     plants.push(Plant { species, at, size: 0.8 + rng.float() * 0.4, shade: rng.below(3) })
   }

@@ -12,7 +12,7 @@ aside {
   rotate: -2deg;
 }
 
-@media (width >= 78rem) and (height >= 34rem) and (aspect-ratio >= 8 / 5) {
+@media (width >= 78rem) and (height >= 34rem) {
   aside { display: block; }
 }
 

@@ -32,7 +32,7 @@ pub view Help(on.close) {
     <ul>
       <li>
         <b>"Drag from giver to receiver, "</b>
-        "and on round the loop. Or tap one and then the other. Tap an arrow to rub it out."
+        "and on round the loop. Or tap one and then the other. Tap an arrow to erase it."
       </li>
       <li><b>"One basket each. "</b> "A house gives at most one, and gets at most one."</li>
       <li>
@@ -48,7 +48,7 @@ pub view Help(on.close) {
     <details>
       <summary>"Keyboard"</summary>
       <p>
-        "Type a giver's initial, and then a receiver's. Or Tab to a house or a crossing, and press Enter. Delete rubs out that house's arrow."
+        "Type a giver's initial, and then a receiver's. Or Tab to a house or a crossing, and press Enter. Delete erases that house's arrow."
       </p>
       <shortcuts.Sheet commands={commands}/>
     </details>

@@ -11,6 +11,16 @@
   .confetti { animation: tumble 2.4s ease-in; }
 }
 
+/* An upright map has no spare corner, so there the ribbon is shown for a moment and then goes. */
+@media (orientation: portrait) {
+  .pinned { top: 28%; right: 30vmin; width: 40vmin; }
+  .prize { animation: leave 0.6s 3.5s forwards; }
+}
+
+@keyframes leave {
+  to { opacity: 0; }
+}
+
 @keyframes pin {
   from { opacity: 0; scale: 3; rotate: -30deg; }
 }

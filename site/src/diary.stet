@@ -1,6 +1,6 @@
 // What's remembered between visits.
 import json { Json }
-import ./puzzles/august { Day }
+import ./puzzles/august { Day, last_day }
 import ./rules/arrow { Arrow }
 
 // `fewest_left_out` is none until the day's baskets have been sent.
@@ -34,3 +34,9 @@ pub fn Diary.note_outcome(edit self, day: Day, left_out: Size) {
 }
 
 pub fn Diary.ribbon_count(self) -> Int { @entries.count((_, entry) => entry.fewest_left_out == 0) }
+
+// The next day that has no ribbon yet, going round to the start of the month if need be.
+pub fn Diary.next_to_win(self, today: Day) -> Day? {
+  later_days = List.filled_by(last_day - 1, i => (today + i) % last_day + 1)
+  Day.of(try later_days.first_where(day => @entry(day).fewest_left_out != 0))
+}

@@ -11,7 +11,7 @@ pub type Day = Int where 1 <= it <= last_day
 // two plain loops that meet at a crossing, and gives the second a swap between two houses.
 const seed = 6
 
-table recipe_for(day: Day) -> Recipe {
+pub table recipe_for(day: Day) -> Recipe {
   1       => :first
   2..=3   => :close
   4..=7   => :lane

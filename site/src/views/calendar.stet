@@ -2,7 +2,7 @@
 import widgets/dialog
 import ../days
 import ../game
-import ../puzzles/august { Day, last_day }
+import ../puzzles/august { Day, last_day, recipe_for }
 import ./prize { Ribbon }
 import ./produce { Zucchini }
 
@@ -11,6 +11,7 @@ pub view Calendar(on.close) {
     <header>
       <h2>"August"</h2>
       <p>"{game.progress.ribbon_count()} of {last_day} ribbons"</p>
+      <button on.click={on.close()}>"Close"</button>
     </header>
     <div class="month">
       for day in 1..=last_day {
@@ -23,10 +24,11 @@ pub view Calendar(on.close) {
         />
       }
     </div>
-    <footer>
-      <small>"The neighborhoods grow as the month goes on."</small>
-      <button on.click={on.close()}>"Close"</button>
-    </footer>
+    if game.progress.ribbon_count() == last_day {
+      <p>"A whole August, and not one zucchini. Come September, it'll be apples."</p>
+    } else {
+      <p>"Pick any day. The neighborhoods grow as the month goes on."</p>
+    }
   </dialog.Dialog>
 }
 
@@ -54,7 +56,25 @@ view DayButton(day: Day, on.choose) {
           <g transform="rotate(-45)"><Zucchini/></g>
         </svg>
         "{count}"
+      } else {
+        <Thumbnail rows={recipe_for(day).rows}/>
       }
     </span>
   </button>
+}
+
+// A dot for each lot shows how large a neighborhood is.
+view Thumbnail(rows: [Int]) {
+  <svg viewBox="-8 -5 16 10" aria-hidden="true">
+    for row, width in rows key row {
+      for i in 0..width {
+        <circle
+          cx={2 * i + 1 - width}
+          cy={F64(2 * row + 1 - rows.size) * 0.87}
+          r="0.8"
+          fill="#a9cf7a"
+        />
+      }
+    }
+  </svg>
 }

@@ -3,7 +3,6 @@ import icons { Icon }
 import ../days
 import ../game
 import ../gestures
-import ../puzzles/august { Day }
 import ../rules/trade { left_out, trades }
 
 pub view Toolbar() {
@@ -49,11 +48,9 @@ view PlanningButtons() {
 }
 
 view OutcomeButtons() {
-  if game.is_won and Day.of(game.day + 1) is some(tomorrow) {
+  if game.is_won and game.progress.next_to_win(game.day) is some(next) {
     <button class="ghost" on.click={game.replan()}>"Back to the plan"</button>
-    <button class="primary" autofocus on.click={days.go_to(tomorrow)}>
-      "On to August {tomorrow}"
-    </button>
+    <button class="primary" autofocus on.click={days.go_to(next)}>"On to August {next}"</button>
   } else {
     <button class="primary" autofocus on.click={game.replan()}>"Back to the plan"</button>
   }

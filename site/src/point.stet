@@ -38,3 +38,11 @@ pub fn along(line: [Point], share: F64) -> Point {
 
   line[line.size - 1]
 }
+
+// The line, ending `gap` short of where it did. It mustn't pass that near its own end earlier on.
+pub fn shortened(line: [Point], gap: F64) -> List<Point> {
+  end = line[line.size - 1]
+  kept = line.filter(point => point.distance(end) > gap)
+  last = kept.last() else return []
+  kept + [end.toward(last, gap / end.distance(last))]
+}

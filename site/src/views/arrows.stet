@@ -1,7 +1,7 @@
 // Drawings of finished arrows, and of the one that's being drawn.
 import ../chart { Chart }
 import ../hints { Hint }
-import ../point { Point, at_end_of, svg_points }
+import ../point { Point, at_end_of, shortened, svg_points }
 import ../rules/arrow { Arrow }
 import ../rules/crops { Crop }
 import ../rules/town { Spot, Town }
@@ -10,7 +10,7 @@ pub view GiftArrow(gift: Arrow, is_trading: Bool, town: Town, chart: Chart) {
   line = chart.route_line(gift.stops)
 
   // The shaft stops short, so that it doesn't show past the point of the head.
-  shaft = svg_points(line[..line.size - 2])
+  shaft = svg_points(shortened(line, 22.0))
 
   <g
     id="gift-{gift.giver()}"

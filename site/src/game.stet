@@ -20,7 +20,7 @@ pub var day: Day = days.in_address() else @saved.value.latest_day
 pub var puzzle = puzzle_for(@day)
 pub var plan = saved_plan()
 pub var history = steps.History<Plan>.new()
-pub var remark: Text = remarks.opening
+pub var remark: Text = remarks.opening(@day)
 pub var hint: Hint? = none
 pub var phase = Phase.planning
 
@@ -49,7 +49,7 @@ pub fn open(chosen: Day) {
   @puzzle = puzzle_for(chosen)
   @plan = saved_plan()
   @history.clear()
-  enter(:planning, remarks.opening)
+  enter(:planning, remarks.opening(@day))
 }
 
 pub fn draw(gifts: [Arrow]) {
@@ -72,7 +72,7 @@ pub fn erase(giver: Spot) {
 
 pub fn clear() {
   @history.change(edit @plan, it => it = Plan(it.town))
-  enter(:planning, remarks.opening)
+  enter(:planning, remarks.opening(@day))
 }
 
 pub fn undo() {

@@ -51,7 +51,20 @@ test "Escape puts the basket down, and the page stops asking about it" {
   type_initials(tab, "a")
   expect tab.texts(role(:status)) == ["Who gets Ada's carrots?"]
   tab.press("escape")
-  expect tab.texts(role(:status)) == [remarks.opening]
+  expect tab.texts(role(:status)) == [remarks.opening(1)]
   type_initials(tab, "ec")
   expect drawn(tab) == "4-2"
+}
+
+test "the second day's swap works as its opening remark says" {
+  tab = open_tab("/?day=2")
+  expect tab.has_text(role(:status), "If two houses swap, one has to go by the crossing.")
+  type_initials(tab, "ac ca")
+  expect drawn(tab) == "2-0"
+  expect tab.has_text(role(:status), "That path is too narrow to share, so Ada's arrow gave way.")
+
+  type_initials(tab, "a")
+  tab.press_in(css("#spot-6"), "enter")
+  type_initials(tab, "c")
+  expect drawn(tab, only: ".trading") == "0-6-2 2-0"
 }

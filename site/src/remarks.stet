@@ -6,13 +6,13 @@ import ./rules/trade { left_out, trades }
 
 // What's said as a day begins. The early days each teach one thing.
 pub table opening(day: Int) -> Str {
-  1 => "Drag each basket to a neighbor who's wishing for it, until every house is in a closed loop."
-  2 => "Paths are too narrow to share. If two houses swap, one has to go by the crossing."
+  1     => "Drag each basket to a neighbor who's wishing for it, until every house is in a closed loop."
+  2     => "Paths are too narrow to share. If two houses swap, one has to go by the crossing."
   3..=4 => "Start with a basket that only one neighbor wants, or a wish that only one can meet."
-  8 => "It's National Sneak Some Zucchini onto Your Neighbor's Porch Day. Be careful."
-  18 => "It gets harder from here. Before you take a path, ask who else needs it."
-  31 => "It's the last day of August, and the zucchini are the size of canoes."
-  else => "Get every house into a closed loop. Anyone who's left out gets zucchini."
+  8     => "It's National Sneak Some Zucchini onto Your Neighbor's Porch Day. Be careful."
+  18    => "It gets harder from here. Before you take a path, ask who else needs it."
+  31    => "It's the last day of August, and the zucchini are the size of canoes."
+  else  => "Get every house into a closed loop. Anyone who's left out gets zucchini."
 }
 
 pub const all_in_loops = "Everyone's in a loop. Send the baskets!"

@@ -46,7 +46,7 @@ pub fn Plan.draw(edit self, arrow: Arrow) {
 
 // A copy of the plan, with these arrows drawn on it in order.
 pub fn Plan.adding(self, arrows: [Arrow]) -> Plan {
-  var plan = self
+  var plan = copy self
   for arrow in arrows { plan.draw(arrow) }
   plan
 }

@@ -37,7 +37,7 @@ fn spot_of(event: PointerEvent) -> Spot? { @chart.spot_at(point_of(event)) }
 fn press(event: PointerEvent) {
   if event.button != 0 { return }
   if gestures.stroke is none and spot_of(event) is none {
-    gift = game.plan.arrows.first_where(it => @chart.is_on_route(point_of(event), it.stops))
+    gift = copy game.plan.arrows.first_where(it => @chart.is_on_route(point_of(event), it.stops))
     game.erase(gift?.giver() else return)
   } else {
     gestures.pointer_down(event.id, spot_of(event))

@@ -1,5 +1,6 @@
-import test_tabs { css, open_tab }
-import ./player { drawn, type_initials }
+import test_tabs { css, open_tab, wait }
+import ./player { drag, drawn, type_initials }
+import ./puzzles/august { puzzle_for }
 
 with test_tabs
 
@@ -32,4 +33,16 @@ test "the first day's notice covers no house" {
 test "the page survives random use" {
   set_time_limit(120s)
   open_tab("/?day=8").run_random_steps(60)
+}
+
+test "the last day can be won by dragging on an upright screen" {
+  set_time_limit(120s)
+  tab = open_tab("/?day=31")
+  tab.resize(390, 800)
+  tab.set_frame_rate(4)
+  for arrow in puzzle_for(31).solution.arrows { drag(tab, arrow.stops.map(stop => Int(stop))) }
+  expect tab.texts(css(".tally b")) == ["16/16"]
+  tab.click("Send the baskets")
+  wait(5s)
+  expect tab.count(css(".heart")) == 16 and tab.is_visible("On to August 1")
 }

@@ -1,5 +1,7 @@
-import test_tabs { css, open_tab }
-import ./player { begin_drag, board, click_spots, drag, drawn, houses_showing, point_at_spot }
+import test_tabs { css, open_tab, role }
+import ./player {
+  begin_drag, board, click_spots, drag, drawn, houses_showing, point_at_spot, type_initials,
+}
 
 with test_tabs
 
@@ -79,4 +81,12 @@ test "a second finger doesn't disturb the first" {
   tab.finger_move(board(), -133.0, -224.0)
   tab.finger_up()
   expect drawn(tab) == "2-0"
+}
+
+test "a basket can't be sent through other people's yards" {
+  tab = open_tab("/?day=12")
+  type_initials(tab, "dg")
+  expect drawn(tab) == "" and tab.has_text(role(:status), "Dot's basket can't get there.")
+  type_initials(tab, "a")
+  expect drawn(tab) == "3-0"
 }

@@ -1,5 +1,5 @@
 import test_tabs { css, open_tab }
-import ../player { click_spots, drag, drawn, houses_showing, place_of }
+import ../player { click_spots, drag, drawn, houses_showing, place_of, type_initials }
 
 with test_tabs
 
@@ -39,4 +39,11 @@ test "the map marks the loop that trades, the wishes that are met and the gift t
   expect drawn(tab, only: ".unwanted") == "1-6-3"
   expect houses_showing(tab, ".trading") == [0, 2, 4]
   expect houses_showing(tab, ".tick") == [0, 1, 2, 4]
+}
+
+test "a longer wish list shows every wish, and ticks just the one that's met" {
+  tab = open_tab("/?day=2")
+  type_initials(tab, "ea")
+  expect tab.attribute(css("#spot-0 .wish:has(.tick) .vegetable"), "data-crop") == "garlic"
+  expect tab.attribute(css("#spot-0 .wish:not(:has(.tick)) .vegetable"), "data-crop") == "eggplant"
 }

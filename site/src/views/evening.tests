@@ -5,6 +5,7 @@ with test_tabs
 
 fn send(initials: Str) -> BrowserTab {
   tab = open_tab("/")
+  tab.set_frame_rate(10)
   type_initials(tab, initials)
   tab.click("Send the baskets")
   tab

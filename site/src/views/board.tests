@@ -25,9 +25,10 @@ test "picking up a basket lights up the houses that want it" {
   expect houses_showing(tab, ".eager") == [4]
 }
 
-test "an arrow's head is at the edge of its receiver's yard" {
+test "an arrow's in its crop's color, and its head is at the edge of its receiver's yard" {
   tab = open_tab("/")
   drag(tab, [0, 6, 4])
+  expect tab.attribute(css("#gift-0"), "color") == "#f0821e"
   expect 80.0 < place_of(tab, "#gift-0 .head").distance(place_of(tab, "#spot-4")) < 90.0
 }
 
@@ -46,4 +47,17 @@ test "a longer wish list shows every wish, and ticks just the one that's met" {
   type_initials(tab, "ea")
   expect tab.attribute(css("#spot-0 .wish:has(.tick) .vegetable"), "data-crop") == "garlic"
   expect tab.attribute(css("#spot-0 .wish:not(:has(.tick)) .vegetable"), "data-crop") == "eggplant"
+}
+
+test "paths are drawn between the spots that they join" {
+  tab = open_tab("/")
+  ring = [0, 1, 3, 5, 4, 2]
+  for i, house in ring {
+    for other in [ring[(i + 1) % 6], 6] {
+      from = place_of(tab, "#spot-{min(house, other)}")
+      to = place_of(tab, "#spot-{max(house, other)}")
+      ends = "[points^='{from.x}.0,{from.y}.0'][points$=' {to.x}.0,{to.y}.0']"
+      expect tab.count(css(".footpath{ends}")) == 1
+    }
+  }
 }

@@ -68,6 +68,7 @@ test "Undo calls off a delivery, and sending twice doesn't restart one" {
 
   tab.press("s")
   wait(3s)
+  expect tab.count(css(".traveler")) == 3 and tab.count(css(".pile")) == 0
   tab.press("s")
   wait(1s)
   expect tab.count(css(".pile")) == 3

@@ -73,3 +73,12 @@ test "Undo calls off a delivery, and sending twice doesn't restart one" {
   wait(1s)
   expect tab.count(css(".pile")) == 3
 }
+
+test "baskets that have been delivered make the whole journey when they're sent again" {
+  tab = send("ae ec ca")
+  wait(4s)
+  tab.click("Back to the plan")
+  tab.click("Send the baskets")
+  wait(200ms)
+  expect place_of(tab, "#basket-0").distance(place_of(tab, "#spot-0")) < 60.0
+}

@@ -27,7 +27,7 @@ These are proved, for every neighborhood and every plan:
 | Rule | Claims |
 |-|-|
 | Each house gives at most one basket and receives at most one, and no path is used twice in either direction. | rules/plan.stet |
-| Drawing an arrow removes only the arrows that clash with it. | rules/plan.stet |
+| Drawing an arrow removes only the arrows that clash with it. That nothing but a shared giver, receiver or path counts as a clash is only tested. | rules/plan.stet |
 | The gifts that trade are exactly those in closed loops where every receiver wants what arrives. | rules/trade.stet |
 | The households left out are exactly those that receive nothing, and nobody who gives a basket is among them. | rules/trade.stet |
 | Recording a day's arrows or outcome never takes a ribbon away. | diary.stet |
@@ -39,7 +39,7 @@ These are only tested:
 - Each of the 31 days has just one answer to who gives to whom. The generator also keeps only puzzles that its own solver can reason out without guessing.
 - Arrows keep to the paths, and drags, taps and keys draw the arrows that they should.
 - Following the hints wins each day, from five random scribbles apiece.
-- All that the page shows, including the tally, the traveling baskets and the zucchini, and also undo and saving.
+- The page shows the right houses, arrows, tally, baskets and zucchini, and undo and saving work.
 
 ## The code
 

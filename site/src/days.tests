@@ -29,6 +29,20 @@ test "the calendar keeps each day's best outcome, and opens any day" {
   expect tab.texts(css(".tally b")) == ["0/16"] and tab.count(css(".pile")) == 0
 }
 
+test "a better outcome replaces a worse one, but a worse one doesn't replace a better" {
+  tab = open_tab("/?day=2")
+  type_initials(tab, "s")
+  tab.reload()
+  type_initials(tab, "be ef fd db s")
+  tab.press("ctrl+z")
+  tab.press("s")
+  wait(2s)
+  expect tab.count(css(".pile")) == 6
+  tab.reload()
+  tab.click("August 2")
+  expect tab.is_visible("August 2, 2 left out") and tab.is_visible("0 of 31 ribbons")
+}
+
 test "a later visit picks up where the last one left off" {
   tab = open_tab("/?day=2")
   type_initials(tab, "be ef")

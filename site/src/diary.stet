@@ -10,9 +10,21 @@ pub data Diary { entries: Map<Int, Entry> = Map(), latest_day: Day = 1 }
 Entry is Json
 Diary is Json
 
-pub fn Diary.entry(self, day: Int) -> Entry { @entries.get(day) else Entry {} }
+pub fn Diary.entry(self, day: Int) -> Entry {
+  claim match @entries.get(day) {
+    some(saved) => result == saved
+    none => result.arrows.is_empty() and result.fewest_left_out is none
+  }
+
+  @entries.get(day) else Entry {}
+}
 
 pub fn Diary.note_arrows(edit self, day: Day, arrows: [Arrow]) {
+  claim @entries.get(day)?.arrows == arrows and @latest_day == day
+  claim every other: Int {
+    other == day or @entries.get(other) == old @entries.get(other)
+  }
+
   claim every other: Int {
     @entry(other).fewest_left_out == old @entry(other).fewest_left_out
   }
@@ -23,6 +35,19 @@ pub fn Diary.note_arrows(edit self, day: Day, arrows: [Arrow]) {
 
 pub fn Diary.note_outcome(edit self, day: Day, left_out: Size) {
   claim @entry(day).fewest_left_out is some(fewest) and fewest <= left_out
+
+  // The best outcome is this one, unless there has been a better.
+  claim if old @entry(day).fewest_left_out is some(best) and best < left_out {
+    @entry(day).fewest_left_out == best
+  } else {
+    @entry(day).fewest_left_out == left_out
+  }
+
+  // Nothing else changes.
+  claim @entry(day).arrows == old @entry(day).arrows and @latest_day == old @latest_day
+  claim every other: Int {
+    other == day or @entries.get(other) == old @entries.get(other)
+  }
 
   // Playing again never costs a ribbon.
   claim every other: Int {
@@ -35,8 +60,24 @@ pub fn Diary.note_outcome(edit self, day: Day, left_out: Size) {
 
 pub fn Diary.ribbon_count(self) -> Int { @entries.count((_, entry) => entry.fewest_left_out == 0) }
 
+spec fn days_ahead(today: Int, day: Int) -> Int {
+  if day > today { day - today } else { day + 31 - today }
+}
+
 // The next day that has no ribbon yet, going round to the start of the month if need be.
 pub fn Diary.next_to_win(self, today: Day) -> Day? {
+  claim if result is some(next) { next != today and @entry(next).fewest_left_out != 0 }
+  claim every day in 1..=31 {
+    if day != today and @entry(day).fewest_left_out != 0 {
+      result is some(next) and days_ahead(today, next) <= days_ahead(today, day)
+    }
+  }
+
   later_days = List.filled_by(last_day - 1, i => (today + i) % last_day + 1)
+  prove every i in 0..30 { days_ahead(today, later_days[i]) == i + 1 }
+  prove every day in 1..=31 {
+    day == today or later_days[days_ahead(today, day) - 1] == day
+  }
+
   Day.of(try later_days.first_where(day => @entry(day).fewest_left_out != 0))
 }

@@ -1,12 +1,7 @@
 // The arrows that have been drawn on a town.
 import ./arrow { Arrow }
+import ./rulebook { is_same_step }
 import ./town { Spot, Town }
-
-// Whether step `i` of one arrow and step `j` of another join the same two spots, either way round.
-spec fn is_same_step(a: Arrow, i: Int, b: Arrow, j: Int) -> Bool {
-  (a.stops.get(i - 1) == b.stops.get(j - 1) and a.stops.get(i) == b.stops.get(j))
-    or (a.stops.get(i - 1) == b.stops.get(j) and a.stops.get(i) == b.stops.get(j - 1))
-}
 
 pub type Plan { pub readonly town: Town, pub readonly arrows: List<Arrow> }
   claim every arrow in @arrows { arrow.fits(@town) }

@@ -1,13 +1,8 @@
 // Which of a plan's arrows really trade, and who is left with zucchini.
 import ./arrow { Arrow }
 import ./plan { Plan }
-import ./town { House, Spot }
-
-spec fn is_wished_for(gift: Arrow, houses: [House]) -> Bool {
-  houses.get(gift.stops[0]) is some(giver)
-    and houses.get(gift.stops[gift.stops.size - 1]) is some(receiver)
-    and receiver.wishes.has(giver.surplus)
-}
+import ./rulebook { is_wished_for }
+import ./town { Spot }
 
 // Whether these are closed loops of wanted gifts, taken from the plan.
 spec fn are_good_loops(group: [Arrow], plan: Plan) -> Bool {

@@ -24,6 +24,10 @@ pub fn trades(plan: Plan) -> List<Arrow> {
     }
   }
 
+  // The tally counts these, so none may be here twice.
+  claim result.all_distinct(gift => gift.receiver())
+  claim terminates
+
   var gifts = plan.arrows.filter(gift => gift.is_wanted(plan.town))
   loop {
     linked = gifts.filter(gift => is_linked(gift, gifts))
@@ -43,6 +47,9 @@ pub fn left_out(plan: Plan) -> List<Spot> {
     result.has(house)
       == (house < plan.town.houses.size and every gift in trades(plan) { gift.receiver() != house })
   }
+
+  // A day's outcome counts these, so none may be here twice.
+  claim result.all_distinct(house => house)
 
   gifts = trades(plan)
   plan.town.house_spots().filter(house => not gifts.any(gift => gift.receiver() == house))

@@ -60,3 +60,23 @@ test "every day's shortest answer has two arrows that meet at a crossing" {
   crossings = (completion(blank) else []).flat_map(gift => gift.stops[1..gift.stops.size - 1])
   expect Set.of(crossings).size < crossings.size
 }
+
+test "the wish that the solution meets is about as often in one place on its list as another" {
+  // For each house in the month, how long its list is and where that wish is on it.
+  var met = List<(Size, Size?)>()
+  for day in 1..=31 {
+    solution = puzzle_for(day).solution
+    for gift in solution.arrows {
+      wishes = solution.town.houses[gift.receiver()].wishes
+      met.push((wishes.size, wishes.find(gift.crop(solution.town))))
+    }
+  }
+
+  for length in 2..=3 {
+    fair_share = met.count(it => it.0 == length) / length
+    for place in 0..length {
+      count = met.count(it => it.0 == length and it.1 == place)
+      expect (count - fair_share).abs() < fair_share / 3
+    }
+  }
+}

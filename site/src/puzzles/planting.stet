@@ -29,6 +29,13 @@ pub table Recipe | rows: [Int] | crossings: Size | crop_kinds: Size | most_wishe
 // Returns none if this attempt has no room for loops through every house, has too much room, or
 // would need a guess.
 pub fn plant(recipe: Recipe, edit rng: Rng) -> Puzzle? {
+  // A wish list is in the order of the crops' table, so its order says nothing of the solution.
+  claim if result is some(puzzle) {
+    every house in puzzle.solution.town.houses {
+      every i in 1..house.wishes.size { Int(house.wishes[i - 1]) <= Int(house.wishes[i]) }
+    }
+  }
+
   layout = lay_out(recipe.rows, recipe.crossings, edit rng)
   houses = settle(layout.places.size - recipe.crossings, recipe.crop_kinds, edit rng)
   var town = Town { houses, paths: layout.paths }

@@ -1,5 +1,6 @@
+import ../rules/referee { routes_in, wins_in }
 import ../rules/sample { plan_of }
-import ../rules/search { completion, open_gifts }
+import ../rules/search { all_arrows, completion, open_gifts }
 import ../rules/town { Spot, Town }
 
 // This follows the arrows by hand, and shares no code with the rules.
@@ -27,6 +28,20 @@ test "every day has just one answer to who gives to whom" {
     if puzzle.solution.arrow_from(gift.giver())?.receiver() == gift.receiver() { continue }
     expect completion(puzzle.blank_plan().adding([gift])) is none
   }
+}
+
+test "all the wins that the referee finds have the same houses give to the same houses" {
+  solution = puzzle_for(each(1..=31)).solution
+  planted = solution.arrows.map(gift => (gift.giver(), gift.receiver())).sorted()
+  wins = wins_in(solution.town)
+  expect not wins.is_empty()
+  for win in wins { expect win.map(route => (route.from, route.to)) == planted }
+}
+
+test "the search knows the same routes as the referee, on every day's map" {
+  town = puzzle_for(each(1..=31)).solution.town
+  expect all_arrows(town).map(arrow => arrow.stops).sorted()
+    == routes_in(town).map(route => route.arrow.stops).sorted()
 }
 
 fn reachable_count(town: Town) -> Int {

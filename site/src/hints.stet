@@ -50,11 +50,23 @@ fn mistake(plan: Plan, solution: Plan) -> Hint {
     return Hint { advice: :erase, arrow, words: "If {gift}, somebody will be left out." }
   }
 
-  // Some other routes are harmless, so this looks for the one that's in the way.
-  arrow =
-    strays.min_by(it => not is_only_obstacle(it, plan)) else panic("the solution can't be finished")
+  arrow = obstacle_among(strays, plan)
   words = "{town.name(arrow.giver())}'s arrow goes to the right house, but try another route."
   Hint { advice: :erase, arrow, words }
+}
+
+// Some other routes are harmless, so this looks for one that's in the way.
+fn obstacle_among(strays: [Arrow], plan: Plan) -> Arrow {
+  if strays.first_where(it => is_only_obstacle(it, plan)) is some(arrow) { return arrow }
+
+  // Several are. If they're all erased in turn, the one that frees the plan is among them.
+  var rest = copy plan
+  for stray in strays {
+    if is_only_obstacle(stray, rest) { return stray }
+    rest.erase(stray.giver())
+  }
+
+  panic("the solution can't be finished")
 }
 
 fn is_only_obstacle(arrow: Arrow, plan: Plan) -> Bool {

@@ -2,6 +2,7 @@ import random
 import test_tabs { css, open_tab, role }
 import ./player { drawn, type_initials }
 import ./puzzles/august { puzzle_for }
+import ./rules/referee { Route, routes_in, wins_in }
 import ./rules/sample { arrows, plan_of }
 import ./rules/search { all_arrows }
 import ./rules/trade { left_out }
@@ -31,6 +32,19 @@ test "a hint finds the route that's in the way, and passes over one that's harml
     == arrows("465")[0]
 }
 
+test "a hint passes over a harmless route when two others are in the way" {
+  swap = puzzle_for(2)
+  expect hint_for(swap.blank_plan().adding(arrows("260 465 361")), swap.solution)?.words
+    == "Dot's arrow goes to the right house, but try another route."
+}
+
+fn follow(hint: Hint, edit plan: Plan) {
+  match hint.advice {
+    :draw => plan.draw(hint.arrow)
+    :erase => plan.erase(hint.arrow.giver())
+  }
+}
+
 test "following the hints wins any day, from any scribble" {
   puzzle = puzzle_for(each(1..=31))
   var rng = random.new(each(0..5))
@@ -38,13 +52,77 @@ test "following the hints wins any day, from any scribble" {
   plan = plan.adding(rng.sample(all_arrows(plan.town), 5) + rng.sample(open_gifts(plan), 20))
   for _ in 0..2 * plan.town.houses.size {
     hint = hint_for(plan, puzzle.solution) else break
-    match hint.advice {
-      :draw => plan.draw(hint.arrow)
-      :erase => plan.erase(hint.arrow.giver())
-    }
+    follow(hint, edit plan)
   }
 
   expect left_out(plan).is_empty()
+}
+
+fn can_finish(drawn_routes: [Route], wins: [List<Route>]) -> Bool {
+  wins.any(win => drawn_routes.all(route => win.has(route)))
+}
+
+// Holds a hint's words to what the referee knows. `routes` and `wins` are all that the town has.
+fn expect_true(hint: Hint, plan: Plan, routes: [Route], wins: [List<Route>]) {
+  mine = routes.filter(it => plan.arrows.has(it.arrow))
+  free = routes.filter(it => it.is_wanted and mine.all(other => other.can_go_with(it)))
+  route = routes.first_where(it => it.arrow == hint.arrow) else panic("the arrow isn't on the map")
+  (giver, receiver) = (plan.town.houses[route.from].name, plan.town.houses[route.to].name)
+  basket = "{giver}'s {plan.town.houses[route.from].surplus.label}"
+
+  if hint.advice == :draw {
+    expect not mine.has(route) and can_finish(mine + [route], wins)
+    if hint.words == "Only {receiver} can still take {basket}." {
+      expect not free.any(it => it.from == route.from and it.to != route.to)
+    } else if hint.words == "All that {receiver} can still hope for is {basket}." {
+      expect not free.any(it => it.to == route.to and it.from != route.from)
+    } else {
+      expect hint.words == "Take {basket} to {receiver}."
+    }
+
+    return
+  }
+
+  expect mine.has(route) and not can_finish(mine, wins)
+  if hint.words == "{receiver} doesn't want {basket}." {
+    expect not route.is_wanted
+  } else if hint.words == "If {receiver} gets {basket}, somebody will be left out." {
+    expect route.is_wanted and not wins.any(win => win[route.from].to == route.to)
+  } else {
+    expect hint.words == "{giver}'s arrow goes to the right house, but try another route."
+    expect wins.any(win => win[route.from].to == route.to and win[route.from] != route)
+
+    // It's in the way: some of the other arrows could be part of a win, but not along with it.
+    expect wins.any(win => not can_finish(mine.filter(it => win.has(it)) + [route], wins))
+  }
+}
+
+// A hint names the plainest mistake first, so the subtler ones need scribbles that have no others.
+type Scribble = anything | wanted_gifts | right_houses
+
+test "every hint is true, all the way from a scribble to a win" {
+  set_time_limit(120s)
+  puzzle = puzzle_for(each(1..=31))
+  town = puzzle.solution.town
+  (routes, wins) = (routes_in(town), wins_in(town))
+  pool = match each(Scribble.anything, :wanted_gifts, :right_houses) {
+    :anything => routes
+    :wanted_gifts => routes.filter(route => route.is_wanted)
+    :right_houses => routes.filter(route => wins[0][route.from].to == route.to)
+  }
+
+  for size in 0..=town.houses.size {
+    var rng = random.new(size)
+    var plan = puzzle.blank_plan().adding(rng.sample(pool, size).map(route => route.arrow))
+    for _ in 0..=2 * town.houses.size {
+      hint = hint_for(plan, puzzle.solution) else break
+      expect_true(hint, plan, routes, wins)
+      follow(hint, edit plan)
+    }
+
+    expect hint_for(plan, puzzle.solution) is none
+    expect wins.any(win => win.all(route => plan.arrows.has(route.arrow)))
+  }
 }
 
 test "a hint marks the map until the next move" with test_tabs {

@@ -2,7 +2,7 @@
 import ./remarks
 import ./rules/arrow { Arrow }
 import ./rules/plan { Plan }
-import ./rules/search { completion, open_gifts }
+import ./rules/search { completion, is_open, open_gifts }
 
 pub type Advice = draw | erase
 
@@ -10,6 +10,15 @@ pub data Hint { advice: Advice, arrow: Arrow, words: Text }
 
 // Returns none if everyone is in a loop already.
 pub fn hint_for(plan: Plan, solution: Plan) -> Hint? {
+  // A hint never suggests an unwanted gift, or one that would cost the player an arrow, and never
+  // asks for an arrow to be erased that isn't there.
+  claim if result is some(hint) {
+    match hint.advice {
+      :draw => is_open(hint.arrow, plan)
+      :erase => plan.arrows.has(hint.arrow)
+    }
+  }
+
   remaining = completion(plan) else return mistake(plan, solution)
   choices = open_gifts(plan)
   for arrow in remaining {

@@ -1,7 +1,8 @@
-// Looks for arrows, and for ways to include every house. Nothing here has to be trusted, since a
-// Plan and `trades` judge whatever it proposes.
+// Looks for arrows, and for ways to include every house. A Plan and `trades` judge whatever it
+// proposes. The hints also rely on it to overlook nothing, which is only tested.
 import ./arrow { Arrow }
 import ./plan { Plan }
+import ./rulebook { compete, is_wished_for }
 import ./town { Spot, Town }
 
 // Every way to walk from `start` without passing through a house or coming back to a spot, shortest
@@ -28,8 +29,15 @@ pub fn all_arrows(town: Town) -> List<Arrow> {
   walks.map(stops => Arrow { stops }).filter(arrow => town.is_house(arrow.receiver()))
 }
 
+// Whether a gift is wanted, and would replace none of the plan's arrows.
+pub spec fn is_open(gift: Arrow, plan: Plan) -> Bool {
+  is_wished_for(gift, plan.town.houses) and every drawn in plan.arrows { not compete(drawn, gift) }
+}
+
 // The wanted gifts that could be drawn without disturbing the plan.
 pub fn open_gifts(plan: Plan) -> List<Arrow> {
+  claim every gift in result { is_open(gift, plan) }
+
   all_arrows(plan.town).filter(gift => {
     gift.is_wanted(plan.town) and not plan.arrows.any(drawn => drawn.clashes(gift))
   })
@@ -45,6 +53,10 @@ pub fn completion(plan: Plan) -> List<Arrow>? {
 
 // Chooses an arrow from each giver so that no two clash, trying earlier choices first.
 pub fn one_arrow_each(givers: [Spot], choices: [Arrow]) -> List<Arrow>? {
+  claim if result is some(arrows) {
+    every arrow in arrows { choices.has(arrow) }
+  }
+
   if Set.of(choices.map(arrow => arrow.receiver())).size < givers.size { return none }
 
   // Starting where there's least choice finds a dead end soonest.

@@ -1,0 +1,177 @@
+// Plays random sessions on the page and on a plain model, and compares them after each move.
+import random
+import test_tabs { BrowserTab, css, open_tab, wait }
+import ./player { drawn, houses_showing }
+import ./puzzles/august { puzzle_for }
+import ./rules/referee { Route, routes_in, wins_in }
+
+// Both of the days that are played have this many.
+const house_count = 6
+
+type House = Size where it < house_count
+
+// Random arrows seldom close a loop, so `close_loop` draws the winning one through a house.
+type Move =
+  | draw(u8)
+  | close_loop(House)
+  | erase(House)
+  | clear
+  | undo
+  | redo
+  | send
+  | reload
+  | switch_day
+
+// What the page should know about one day.
+data Model {
+  day: Int,
+  all_routes: List<Route>,
+  win: List<Route>,
+  plan: List<Route> = [],
+  earlier: List<List<Route>> = [],
+  undone: List<List<Route>> = [],
+  outcomes: List<Int> = [],
+}
+
+fn Model.new(day: Int) -> Model {
+  town = puzzle_for(day).solution.town
+  Model { day, all_routes: routes_in(town), win: wins_in(town)[0] }
+}
+
+fn Model.change_to(edit self, take plan: List<Route>) {
+  plan.sort_by(route => route.from)
+  if plan == @plan { return }
+  @earlier.push(replace(edit @plan, plan))
+  @undone.clear()
+}
+
+fn Model.forget_history(edit self) {
+  @earlier.clear()
+  @undone.clear()
+}
+
+fn Model.is_in_loop(self, house: Int) -> Bool {
+  var here = house
+  for _ in 0..house_count {
+    gift = @plan.first_where(route => route.from == here and route.is_wanted) else return false
+    here = gift.to
+    if here == house { return true }
+  }
+
+  false
+}
+
+fn Model.left_out(self) -> List<Int> {
+  List.filled_by(house_count, i => Int(i)).filter(house => not @is_in_loop(house))
+}
+
+fn draw(route: Route, tab: BrowserTab, edit model: Model) {
+  for stop in route.arrow.stops { tab.press_in(css("#spot-{stop}"), "enter") }
+  model.change_to(model.plan.filter(other => other.can_go_with(route)) + [route])
+}
+
+fn play(move: Move, tab: BrowserTab, edit model: Model) {
+  match move {
+    :draw(pick) => draw(copy model.all_routes[pick % model.all_routes.size], tab, edit model)
+    :close_loop(house) => {
+      var here: Size = house
+      loop {
+        route = copy model.win[here]
+        draw(route, tab, edit model)
+        here = route.to
+        if here == house { break }
+      }
+    }
+    :erase(house) => {
+      tab.press_in(css("#spot-{house}"), "backspace")
+      model.change_to(model.plan.filter(route => route.from != house))
+    }
+    :clear => if not model.plan.is_empty() {
+      tab.click("Clear")
+      model.change_to([])
+    }
+    :undo => {
+      tab.press("ctrl+z")
+      if model.earlier.pop() is some(plan) { model.undone.push(replace(edit model.plan, plan)) }
+    }
+    :redo => {
+      tab.press("ctrl+shift+z")
+      if model.undone.pop() is some(plan) { model.earlier.push(replace(edit model.plan, plan)) }
+    }
+    :send => {
+      tab.click("Send the baskets")
+      wait(5s)
+      expect houses_showing(tab, ".pile") == model.left_out()
+      tab.click("Back to the plan")
+      model.outcomes.push(model.left_out().size)
+    }
+    :reload => {
+      tab.reload()
+      model.forget_history()
+    }
+    :switch_day => {
+      tab.click("August {model.day}")
+      tab.click(css(".day:nth-child({3 - model.day})"))
+      model.forget_history()
+    }
+  }
+}
+
+fn expect_same_board(tab: BrowserTab, model: Model) {
+  arrows = model.plan.map(route => route.arrow.stops.map(stop => "{stop}").join("-"))
+  expect drawn(tab) == arrows.join(" ")
+  expect tab.texts(css(".tally b")) == ["{house_count - model.left_out().size}/{house_count}"]
+  expect tab.is_disabled("Undo") == model.earlier.is_empty()
+  expect tab.is_disabled("Redo") == model.undone.is_empty()
+}
+
+fn expect_same_calendar(tab: BrowserTab, models: [Model]) {
+  expect tab.is_visible("{models.count(model => model.outcomes.has(0))} of 31 ribbons")
+  for model in models {
+    best = match model.outcomes.min() {
+      none => "not sent yet"
+      some(0) => "ribbon won"
+      some(count) => "{count} left out"
+    }
+
+    expect tab.is_visible("August {model.day}, {best}")
+  }
+}
+
+fn play_session(moves: [Move]) {
+  tab = open_tab("/")
+  tab.set_frame_rate(2)
+  var models = [Model(1), Model(2)], today = 0
+  for move in moves {
+    play(move, tab, edit models[today])
+    if move == :switch_day { today = 1 - today }
+    expect_same_board(tab, models[today])
+  }
+
+  // A later visit finds it all as it was left, but with nothing to undo.
+  tab.visit("/")
+  models[today].forget_history()
+  expect_same_board(tab, models[today])
+  tab.click("August {models[today].day}")
+  expect_same_calendar(tab, models)
+}
+
+// A session takes seconds, so these come from a few seeds and not from hundreds of generated
+// inputs.
+test "the page agrees with a plain model" with test_tabs {
+  set_time_limit(120s)
+  var rng = random.new(each(0..8)), moves = List<Move>()
+  for _ in 0..3 {
+    moves.extend(rng.bytes(4).map(pick => Move.draw(pick)))
+    moves.extend([:close_loop(rng.below(house_count)), :erase(rng.below(house_count))])
+    moves.extend([:clear, :undo, :redo, :send, :reload, :switch_day])
+  }
+
+  rng.shuffle(edit moves)
+  play_session(moves)
+}
+
+test "every kind of move is saved at once" with test_tabs {
+  last = each(Move.draw(7), :erase(0), :clear, :undo, :redo, :send, :switch_day)
+  play_session([:close_loop(0), :send, :close_loop(1), :undo, last])
+}

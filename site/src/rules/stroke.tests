@@ -1,4 +1,6 @@
+import random
 import ../puzzles/august { puzzle_for }
+import ./referee { routes_in }
 import ./sample { arrows, plan_of, spots, square }
 import ./town { Footpath }
 
@@ -44,5 +46,42 @@ test "wherever it wanders, a plan keeps every arrow of a stroke" (moves: [u8; 60
   for move in moves {
     stroke = stroke.reaching(move % puzzle.places.size, puzzle.solution) else stroke
     expect puzzle.blank_plan().adding(stroke.gifts).arrows == stroke.gifts
+  }
+}
+
+test "on every day, a drag along any route draws just that arrow, whatever is drawn already" {
+  plan = puzzle_for(each(1..=31)).solution
+  for route in routes_in(plan.town) {
+    var stroke = Stroke(route.from)
+    for stop in route.arrow.stops { stroke = stroke.reaching(stop, plan) else stroke }
+    expect stroke.gifts == [route.arrow]
+  }
+}
+
+test "on every day, two houses are joined by a shortest route, unless they have none" {
+  blank = puzzle_for(each(1..=31)).blank_plan()
+  routes = routes_in(blank.town)
+  for giver in blank.town.house_spots() {
+    for receiver in blank.town.house_spots() {
+      ways = routes.filter(it => it.from == giver and it.to == receiver).map(it => it.arrow)
+      if Stroke(giver).reaching(receiver, blank)?.gifts is some([gift]) {
+        expect ways.has(gift) and ways.all(way => way.stops.size >= gift.stops.size)
+      } else {
+        expect ways.is_empty()
+      }
+    }
+  }
+}
+
+test "on every day, a stroke's arrows form one chain, and a plan keeps them all" {
+  puzzle = puzzle_for(each(1..=31))
+  for start in puzzle.solution.town.house_spots() {
+    var rng = random.new(start), stroke = Stroke(start)
+    for _ in 0..100 {
+      stroke = stroke.reaching(rng.below(puzzle.places.size), puzzle.solution) else stroke
+      expect puzzle.blank_plan().adding(stroke.gifts).arrows == stroke.gifts
+      expect [start] + stroke.gifts.map(gift => gift.receiver())
+        == stroke.gifts.map(gift => gift.giver()) + [stroke.giver()]
+    }
   }
 }

@@ -73,6 +73,33 @@ test "two tabs on the same day share one plan" {
   expect first.is_disabled("Undo") and second.is_enabled("Undo")
 }
 
+test "a ribbon that another tab has just won survives a move or a worse outcome here" {
+  tab = open_tab("/")
+  tab.store(:local, "diary", `{"entries":[[1,{"fewest_left_out":0}]]}`, is_heard: false)
+  type_initials(tab, each("ae", "s"))
+  tab.reload()
+  tab.click("August 1")
+  expect tab.is_visible("August 1, ribbon won")
+}
+
+test "a month that was saved earlier loads, and its last ribbon can be won" {
+  tab = open_blank_tab()
+  won = List.filled_by(30, i => "[{i + 2}," + `{"arrows":[],"fewest_left_out":0}]`).join(",")
+  first = `[1,{"arrows":[{"stops":[0,6,4]},{"stops":[4,2]},{"stops":[2,0]}],"fewest_left_out":3}]`
+  tab.store(:local, "diary", `{"entries":[` + "{first},{won}" + `],"latest_day":31}`)
+  tab.visit("/")
+  tab.click("August 31")
+  closing = "A whole August, and not one zucchini. Come September, it'll be apples."
+  expect tab.is_visible("30 of 31 ribbons") and not tab.is_visible(closing)
+
+  tab.click("August 1, 3 left out")
+  type_initials(tab, "bf fd db s")
+  wait(4s)
+  expect tab.texts(css("footer button")) == ["Back to the plan"]
+  tab.click("August 1")
+  expect tab.is_visible("31 of 31 ribbons") and tab.is_visible(closing)
+}
+
 test "saved arrows that break the rules are dropped" {
   tab = open_blank_tab()
   tab.store(

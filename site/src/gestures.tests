@@ -90,3 +90,22 @@ test "a basket can't be sent through other people's yards" {
   type_initials(tab, "a")
   expect drawn(tab) == "3-0"
 }
+
+test "a right click, a browser's shortcut and a key's repeat aren't taps" {
+  tab = open_tab("/")
+  tab.right_click(css("#spot-0"))
+  expect houses_showing(tab, ".giving") == []
+  tab.press(each("ctrl+c", "meta+c", "alt+c"))
+  expect houses_showing(tab, ".giving") == []
+  tab.key_down("c")
+  tab.key_repeat("c")
+  expect houses_showing(tab, ".giving") == [2]
+}
+
+test "the tally and the houses that light up keep pace with a drag" {
+  tab = open_tab("/")
+  begin_drag(tab, [0, 6, 4])
+  expect houses_showing(tab, ".eager") == [2]
+  for spot in [2, 0] { point_at_spot(tab, spot) }
+  expect tab.texts(css(".tally b")) == ["3/6"] and houses_showing(tab, ".eager") == []
+}

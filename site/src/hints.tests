@@ -138,3 +138,15 @@ test "a hint marks the map until the next move" with test_tabs {
   tab.press("?")
   expect tab.attribute(css(".hint.erase"), "data-stops") == "1-0"
 }
+
+test "there's no hint while the baskets are out, or once everyone's in a loop" with test_tabs {
+  tab = open_tab("/")
+  type_initials(tab, "ae ec ca bf fd s ?")
+  expect tab.count(css(".hint")) == 0
+  tab.press("ctrl+z")
+  type_initials(tab, "fd db")
+  tab.reload()
+  tab.click("Hint")
+  expect tab.count(css(".hint")) == 0
+  expect tab.texts(role(:status)) == ["Everyone's in a loop. Send the baskets!"]
+}

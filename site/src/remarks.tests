@@ -21,6 +21,10 @@ test "an arrow that's pushed aside is explained, unless its own giver chose anot
   expect remark("01 23 30", "042") == "That closes a loop of 3."
 }
 
+test "an arrow that's pushed aside later in a stroke is explained too" {
+  expect remark("32", "01 12").starts_with("Cy takes only one basket, so Dot's arrow gave way.")
+}
+
 test "the outcome names whoever was left out" {
   expect on_delivery(plan_of("042 23 30"))
     == "Ben was left out, and finds zucchini piled on the porch."

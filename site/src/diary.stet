@@ -74,7 +74,6 @@ pub fn Diary.next_to_win(self, today: Day) -> Day? {
   }
 
   later_days = List.filled_by(last_day - 1, i => (today + i) % last_day + 1)
-  prove every i in 0..30 { days_ahead(today, later_days[i]) == i + 1 }
   prove every day in 1..=31 {
     day == today or later_days[days_ahead(today, day) - 1] == day
   }

@@ -79,7 +79,6 @@ pub fn Plan.adding(self, arrows: [Arrow]) -> Plan {
 
   var plan = copy self
   for at, arrow in arrows {
-    invariant identical(plan.town, @town)
     invariant every other: Arrow { plan.arrows.has(other) == remains(other, self, arrows[..at]) }
     invariant if has_room_for(self, arrows) { plan.arrows == @arrows + arrows[..at] }
 

@@ -22,24 +22,33 @@ The browser remembers each day's arrows and best outcome. A day's address, such 
 
 ## The rules, and how they're kept
 
-These are proved, for every neighborhood and every plan:
+These are proved, for every neighborhood, plan and diary. What it means to keep to the paths, to clash and to be wanted is written in rules/rulebook.stet, which calls none of the code.
 
-| Rule | Claims |
-|-|-|
-| Each house gives at most one basket and receives at most one, and no path is used twice in either direction. | rules/plan.stet |
-| Drawing an arrow removes only the arrows that clash with it. That nothing but a shared giver, receiver or path counts as a clash is only tested. | rules/plan.stet |
-| The gifts that trade are exactly those in closed loops where every receiver wants what arrives. | rules/trade.stet |
-| The households left out are exactly those that receive nothing, and nobody who gives a basket is among them. | rules/trade.stet |
-| Recording a day's arrows or outcome never takes a ribbon away. | diary.stet |
+| Rule | Claims | Where the proof stops |
+|-|-|-|
+| Each house gives at most one basket and receives at most one, and no path is used twice in either direction. | rules/plan.stet | |
+| Every arrow in a plan runs along the paths from one house to another, and through nobody's yard. | rules/plan.stet | Where its line is drawn on the map |
+| Any such arrow can be drawn, alone or as part of a drag, and it removes just the arrows that have its giver, its receiver or one of its paths. | rules/plan.stet | Which arrows a gesture means |
+| Erasing removes that house's arrow and no other. | rules/plan.stet | Which arrow a tap is on |
+| Drawing a saved plan's arrows on the same neighborhood brings them all back. | rules/plan.stet | The browser's storage, and that the neighborhood is the same |
+| The gifts that trade are exactly those in closed loops where every receiver wants what arrives. None is counted twice. | rules/trade.stet | The tally and the baskets that are shown |
+| The households left out are exactly those that receive nothing. None is counted twice, and nobody who gives a basket is among them. | rules/trade.stet | The zucchini that are shown |
+| Recording an outcome keeps the day's best and changes nothing else. Recording a day's arrows keeps them, and changes no outcome and no other day's arrows. So neither takes a ribbon away. | diary.stet | That the page records the right things, and counting the ribbons |
+| The next day to win is the next one without a ribbon, going round the end of the month. | diary.stet | The button that leads there |
+| A hint never suggests an unwanted gift or one that would replace an arrow, and only asks for an arrow to be erased if it's there. | hints.stet | That there's a hint, that it helps, and that its reason is true |
+| A generated wish list is in the crops' fixed order, whichever wish the solution meets. | puzzles/planting.stet | The order that's shown |
 
-**Every neighborhood has a planted solution that includes all the houses.** That's checked each time a neighborhood is made, and it's proved that none can exist without passing the check (puzzles/puzzle.stet). That the generator finds one is only tested, for all 31 days.
+**Every neighborhood has a planted solution that includes all the houses.** That's checked at run time, each time a neighborhood is made, and it's proved that none can exist without passing the check (puzzles/puzzle.stet). That the generator finds one is only tested, for all 31 days.
 
-These are only tested:
+Everything in the table's last column is only tested, and so are these. The referee (rules/referee.tests) lists every route and every way to win, and shares no code with the game's solver.
 
-- Each of the 31 days has just one answer to who gives to whom. The generator also keeps only puzzles that its own solver can reason out without guessing.
-- Arrows keep to the paths, and drags, taps and keys draw the arrows that they should.
-- Following the hints wins each day, from five random scribbles apiece.
-- The page shows the right houses, arrows, tally, baskets and zucchini, and undo and saving work.
+- All 31 days have the houses, wishes, paths and places in puzzles/published.txt, both from the generator and on the page.
+- Each day has just one answer to who gives to whom, by the referee. Over the month, no place on a wish list is much likelier than another to hold the answer.
+- The generator keeps only puzzles that its own solver can reason out without guessing. Nothing else judges that.
+- On each day, from random scribbles of every size, following the hints wins, and the referee agrees with all that they say. An arrow that's told to try another route really is in the way.
+- On each day, a drag along any route draws that arrow, and choosing two houses on an empty map joins them by a shortest route. That's tested on the rules, and the page's drags, taps and keys on a few days.
+- On the first two days, random sessions of drawing, erasing, undoing, sending, reloading and changing the day show the same arrows, tally, zucchini and calendar as a plain model.
+- Two tabs keep each other's arrows and ribbons. A browser has no lock on its storage, so if both save within a few milliseconds, one change may still be lost.
 
 ## The code
 
@@ -48,7 +57,7 @@ It's all in site/src. Tests and styles are beside the files that they're for.
 | Where | What |
 |-|-|
 | rules/ | Towns, arrows, plans, strokes, trading and the solver |
-| puzzles/ | The generator. Changing it changes the days' puzzles, and saved arrows that no longer fit are dropped |
+| puzzles/ | The generator. Shared addresses and saved arrows depend on it, so a test fails if any day's puzzle changes |
 | chart, point, hints, remarks, diary | Geometry, advice, words and what's saved, as plain functions |
 | game, gestures, commands, days | The page's state |
 | app, views/ | The markup and the drawings |

@@ -82,6 +82,15 @@ test "a ribbon that another tab has just won survives a move or a worse outcome 
   expect tab.is_visible("August 1, ribbon won")
 }
 
+test "an arrow that another tab has just saved survives a move here" {
+  tab = open_tab("/")
+  tab.store(:local, "diary", `{"entries":[[1,{"arrows":[{"stops":[0,6,4]}]}]]}`, is_heard: false)
+  type_initials(tab, "bf")
+  expect drawn(tab) == "0-6-4 1-6-5"
+  tab.reload()
+  expect drawn(tab) == "0-6-4 1-6-5"
+}
+
 test "a month that was saved earlier loads, and its last ribbon can be won" {
   tab = open_blank_tab()
   won = List.filled_by(30, i => "[{i + 2}," + `{"arrows":[],"fewest_left_out":0}]`).join(",")

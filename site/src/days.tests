@@ -125,6 +125,13 @@ test "the game goes on when nothing can be saved" {
   tab.set_storage_full(true)
   type_initials(tab, "ae ec")
   expect drawn(tab) == "0-6-4 4-2"
+
+  type_initials(tab, "ca bf fd db s")
+  wait(4s)
+  tab.click("On to August 2")
+  tab.back()
+  tab.click("August 1")
+  expect drawn(tab) == "0-6-4 1-6-5 2-0 3-1 4-2 5-3" and tab.is_visible("August 1, ribbon won")
 }
 
 test "going back to a smaller day in the middle of a drag draws nothing" {

@@ -35,52 +35,68 @@ pub live is_won = @phase == :delivered and left_out(@plan).is_empty()
 // Saved arrows are drawn afresh, so they're held to the same rules as new ones.
 fn saved_plan() -> Plan { @puzzle.blank_plan().adding(@saved.value.entry(@day).arrows) }
 
-fn save_plan() {
-  (today, arrows) = (@day, copy @plan.arrows)
-  @saved.change(it => it.note_arrows(today, arrows))
-}
-
 fn follow_other_tab() {
-  if saved_plan() != @plan { open(@day) }
+  if saved_plan() != @plan { load_plan() }
 }
 
-pub fn open(chosen: Day) {
-  @day = chosen
-  @puzzle = puzzle_for(chosen)
+fn load_plan() {
   @plan = saved_plan()
   @history.clear()
   enter(:planning, remarks.opening(@day))
 }
 
+pub fn open(chosen: Day) {
+  @saved.change(it => it.latest_day = chosen)
+  @day = chosen
+  @puzzle = puzzle_for(chosen)
+  load_plan()
+}
+
+// Nothing else saves arrows. A save replaces all of the day's, so this first takes in any that the
+// tab hasn't heard of. `move` returns what to say, or none if there was nothing to do.
+fn make_move(move: fn() -> Text?) {
+  @saved.read_again()
+  news = move() else return
+  (today, arrows) = (@day, copy @plan.arrows)
+  @saved.change(it => it.note_arrows(today, arrows))
+  enter(:planning, news)
+}
+
 pub fn draw(gifts: [Arrow]) {
   if gifts.is_empty() { return }
-  news = remarks.on_draw(@plan, gifts)
+  make_move(() => {
+    news = remarks.on_draw(@plan, gifts)
 
-  // Going over arrows that are already there isn't a step to undo.
-  if not gifts.all(gift => @plan.arrows.has(gift)) {
-    @history.change(edit @plan, it => it = it.adding(gifts))
-  }
+    // Going over arrows that are already there isn't a step to undo.
+    if not gifts.all(gift => @plan.arrows.has(gift)) {
+      @history.change(edit @plan, it => it = it.adding(gifts))
+    }
 
-  enter(:planning, news)
+    news
+  })
 }
 
 pub fn erase(giver: Spot) {
   if not @is_planning or @plan.arrow_from(giver) is none { return }
-  @history.change(edit @plan, it => it.erase(giver))
-  enter(:planning, remarks.on_erase(@town, giver))
+  make_move(() => {
+    @history.change(edit @plan, it => it.erase(giver))
+    remarks.on_erase(@town, giver)
+  })
 }
 
 pub fn clear() {
-  @history.change(edit @plan, it => it = Plan(it.town))
-  enter(:planning, remarks.opening(@day))
+  make_move(() => {
+    @history.change(edit @plan, it => it = Plan(it.town))
+    remarks.opening(@day)
+  })
 }
 
 pub fn undo() {
-  if @history.undo(edit @plan) { enter(:planning, "Undone.") }
+  make_move(() => if @history.undo(edit @plan) { "Undone." } else { none })
 }
 
 pub fn redo() {
-  if @history.redo(edit @plan) { enter(:planning, "Redone.") }
+  make_move(() => if @history.redo(edit @plan) { "Redone." } else { none })
 }
 
 pub fn show_hint() {
@@ -92,6 +108,7 @@ pub fn show_hint() {
 
 pub fn send() {
   if not @is_planning { return }
+  @saved.read_again()
   (today, unlucky) = (@day, left_out(@plan).size)
   @saved.change(it => it.note_outcome(today, unlucky))
   @journey = 0.0
@@ -99,6 +116,7 @@ pub fn send() {
 }
 
 pub fn replan() {
+  @saved.read_again()
   enter(:planning, "Tap an arrow to erase it, or draw another over it.")
 }
 
@@ -122,5 +140,4 @@ fn enter(next: Phase, news: Str) {
   @hint = none
   @phase = next
   @remark = news
-  if next == :planning { save_plan() }
 }

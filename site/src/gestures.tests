@@ -72,6 +72,14 @@ test "an interrupted touch draws nothing" {
   expect drawn(tab) == "" and tab.count(css(".trail")) == 0
 }
 
+test "an interrupted touch erases nothing" {
+  tab = open_tab("/")
+  type_initials(tab, "ca")
+  tab.finger_down(board(), -196.0, -111.0)
+  tab.cancel_touch()
+  expect drawn(tab) == "2-0"
+}
+
 test "a second finger doesn't disturb the first" {
   tab = open_tab("/")
   tab.finger_down(board(), -259.0, 2.0)

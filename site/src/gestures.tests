@@ -1,6 +1,7 @@
 import test_tabs { css, open_tab, role }
 import ./player {
-  begin_drag, board, click_spots, drag, drawn, houses_showing, point_at_spot, type_initials,
+  begin_drag, board, click_spots, drag, drawn, houses_showing, place_of, point_at_spot,
+  type_initials,
 }
 
 with test_tabs
@@ -78,6 +79,40 @@ test "an interrupted touch erases nothing" {
   tab.finger_down(board(), -196.0, -111.0)
   tab.cancel_touch()
   expect drawn(tab) == "2-0"
+}
+
+// Ways for a touch to end that make it neither a tap nor a drag to a house.
+type Mishap = interrupted | escaped | slid_onto_grass | slid_and_came_back
+
+test "wherever a touch begins, it changes nothing unless it's finished" {
+  set_time_limit(120s)
+  tab = open_tab("/")
+  type_initials(tab, "cd")
+  mishap = each(Mishap.all)
+
+  // These are Cy's yard, two places on the arrow, and the crossing that it goes over.
+  for share in [0.0, 0.4, 0.7, 1.0] {
+    start = place_of(tab, "#spot-2").toward(place_of(tab, "#spot-6"), share)
+    tab.finger_down(board(), start.x, start.y)
+    match mishap {
+      :interrupted => tab.cancel_touch()
+      :escaped => tab.press("escape")
+      :slid_onto_grass | :slid_and_came_back => tab.finger_move(board(), -130.0, -75.0)
+    }
+
+    if mishap == :slid_and_came_back { tab.finger_move(board(), start.x, start.y) }
+    if mishap != :interrupted { tab.finger_up() }
+    expect drawn(tab) == "2-6-3" and houses_showing(tab, ".giving") == []
+  }
+}
+
+test "a tap that wobbles still erases an arrow" {
+  tab = open_tab("/")
+  type_initials(tab, "ca")
+  tab.finger_down(board(), -196.0, -111.0)
+  tab.finger_move(board(), -180.0, -100.0)
+  tab.finger_up()
+  expect drawn(tab) == ""
 }
 
 test "a second finger doesn't disturb the first" {

@@ -11,6 +11,13 @@ data Press { pointer_id: Int, start: Spot, stroke: Stroke, dragged_to: Point? = 
 
 var press: Press? = none
 
+// A pointer that's down on an arrow. It's a tap until it has moved further than a finger wobbles.
+data ArrowPress { pointer_id: Int, giver: Spot, start: Point }
+
+const most_wobble = 40.0
+
+var arrow_press: ArrowPress? = none
+
 // An arrow that has been begun, and is waiting for the next tap.
 var waiting: Stroke? = none
 
@@ -30,6 +37,7 @@ pub live preview = game.plan.adding(@stroke?.gifts else [])
 
 pub fn cancel() {
   @press = none
+  @arrow_press = none
   @waiting = none
   @prompt = none
 }
@@ -60,6 +68,7 @@ pub fn pointer_down(pointer_id: Int, spot: Spot?) {
 
   // A second finger mustn't take over from the first.
   if @press is some(press) and press.pointer_id != pointer_id { return }
+  @arrow_press = none
   start = spot else return cancel()
   begun = if game.town.is_house(start) {
     Stroke(start)
@@ -70,7 +79,17 @@ pub fn pointer_down(pointer_id: Int, spot: Spot?) {
   @press = begun.map(it => Press { pointer_id, start, stroke: it })
 }
 
+pub fn pointer_down_on_arrow(pointer_id: Int, giver: Spot, start: Point) {
+  @arrow_press = ArrowPress { pointer_id, giver, start }
+}
+
 pub fn pointer_move(pointer_id: Int, spot: Spot?, point: Point) {
+  if @arrow_press is some(held)
+      and held.pointer_id == pointer_id
+      and held.start.distance(point) > most_wobble {
+    @arrow_press = none
+  }
+
   if edit @press is some(press) and press.pointer_id == pointer_id {
     if press.dragged_to is none and spot == press.start { return }
     press.dragged_to = point
@@ -79,6 +98,11 @@ pub fn pointer_move(pointer_id: Int, spot: Spot?, point: Point) {
 }
 
 pub fn pointer_up(pointer_id: Int, spot: Spot?) {
+  if @arrow_press is some(held) and held.pointer_id == pointer_id {
+    @arrow_press = none
+    return game.erase(held.giver)
+  }
+
   ended = copy @press else return
   if ended.pointer_id != pointer_id { return }
   @press = none

@@ -1,5 +1,5 @@
 import test_tabs { css, open_tab, role }
-import ./player { board, drawn, place_of, type_initials }
+import ./player { board, click_spots, drawn, place_of, type_initials }
 
 with test_tabs
 
@@ -23,6 +23,13 @@ test "a click on an arrow erases it, and so does Delete on its giver" {
   expect drawn(tab) == "1-6-5 4-2"
   tab.press_in(css("#spot-1"), "delete")
   expect drawn(tab) == "4-2"
+}
+
+test "a click on an arrow erases it where it goes over a crossing too" {
+  tab = open_tab("/")
+  type_initials(tab, "af")
+  click_spots(tab, [6])
+  expect drawn(tab) == ""
 }
 
 test "Undo brings back what was cleared or pushed aside, and Redo goes forward again" {

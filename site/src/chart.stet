@@ -1,6 +1,7 @@
 // Where a puzzle's spots and paths are drawn.
 import ./point { Point }
 import ./puzzles/puzzle { Puzzle }
+import ./rules/arrow { Arrow }
 import ./rules/town { Footpath, Spot }
 
 pub const yard_radius = 84.0
@@ -99,6 +100,11 @@ pub fn Chart.point_under(self, pixel: Point, box_width: F64, box_height: F64) ->
   Point((pixel.x - box_width / 2.0) * scale, (pixel.y - box_height / 2.0) * scale)
 }
 
-pub fn Chart.is_on_route(self, point: Point, stops: [Spot]) -> Bool {
+pub fn Chart.arrow_at(self, point: Point, arrows: [Arrow]) -> Arrow? {
+  if @spot_at(point) is not none { return none }
+  arrows.first_where(arrow => @is_on_route(point, arrow.stops))
+}
+
+fn Chart.is_on_route(self, point: Point, stops: [Spot]) -> Bool {
   @route_line(stops).any(step => step.distance(point) <= path_reach)
 }

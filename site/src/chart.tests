@@ -31,3 +31,26 @@ test "on every day, a press on an arrow is on that arrow and no other" {
     }
   }
 }
+
+test "on every day, an arrow can be tapped all along its line, except where another overlaps it" {
+  puzzle = puzzle_for(each(1..=31))
+  (chart, arrows) = (Chart(puzzle, is_upright: each(false, true)), puzzle.solution.arrows)
+  lines = arrows.map(arrow => {
+    line = chart.route_line(arrow.stops)
+    List.filled_by(101, percent => point.along(line, F64(percent) / 100.0))
+  })
+
+  for i, line in lines {
+    for tap in line {
+      found = chart.arrow_at(tap, arrows)
+      if chart.places[..chart.house_count].any(house => house.distance(tap) <= yard_radius) {
+        expect found is none
+      } else if found != arrows[i] {
+        // An arrow is drawn 16 wide.
+        expect found is some(other)
+          and arrows.find(other) is some(j)
+          and lines[j].any(step => step.distance(tap) <= 8.0)
+      }
+    }
+  }
+}

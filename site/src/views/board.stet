@@ -36,9 +36,8 @@ fn spot_of(event: PointerEvent) -> Spot? { @chart.spot_at(point_of(event)) }
 // With no basket in hand, a tap on an arrow erases it.
 fn press(event: PointerEvent) {
   if event.button != 0 { return }
-  if gestures.stroke is none and spot_of(event) is none {
-    gift = copy game.plan.arrows.first_where(it => @chart.is_on_route(point_of(event), it.stops))
-    gestures.pointer_down_on_arrow(event.id, gift?.giver() else return, point_of(event))
+  if gestures.stroke is none and @chart.arrow_at(point_of(event), game.plan.arrows) is some(gift) {
+    gestures.pointer_down_on_arrow(event.id, gift.giver(), point_of(event))
   } else {
     gestures.pointer_down(event.id, spot_of(event))
   }

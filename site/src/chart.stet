@@ -100,11 +100,17 @@ pub fn Chart.point_under(self, pixel: Point, box_width: F64, box_height: F64) ->
   Point((pixel.x - box_width / 2.0) * scale, (pixel.y - box_height / 2.0) * scale)
 }
 
+// Arrows may meet at a crossing, so this takes the nearest. A yard is always its house's.
 pub fn Chart.arrow_at(self, point: Point, arrows: [Arrow]) -> Arrow? {
-  if @spot_at(point) is not none { return none }
-  arrows.first_where(arrow => @is_on_route(point, arrow.stops))
+  if @spot_at(point) is some(spot) and spot < @house_count { return none }
+  near = arrows.filter(arrow => @is_on_route(point, arrow.stops))
+  near.min_by(arrow => @distance_to_route(point, arrow.stops))
 }
 
 fn Chart.is_on_route(self, point: Point, stops: [Spot]) -> Bool {
-  @route_line(stops).any(step => step.distance(point) <= path_reach)
+  @distance_to_route(point, stops) <= path_reach
+}
+
+fn Chart.distance_to_route(self, point: Point, stops: [Spot]) -> F64 {
+  @route_line(stops).map(step => step.distance(point)).min() else panic("a route has two ends")
 }

@@ -145,6 +145,15 @@ test "a right click, a browser's shortcut and a key's repeat aren't taps" {
   expect houses_showing(tab, ".giving") == [2]
 }
 
+test "holding Enter on a receiver doesn't pick up its basket" {
+  tab = open_tab("/")
+  type_initials(tab, "a")
+  tab.focus(css("#spot-4"))
+  tab.key_down("enter")
+  tab.key_repeat("enter")
+  expect drawn(tab) == "0-6-4" and houses_showing(tab, ".giving") == []
+}
+
 test "the tally and the houses that light up keep pace with a drag" {
   tab = open_tab("/")
   begin_drag(tab, [0, 6, 4])

@@ -154,6 +154,19 @@ test "holding Enter on a receiver doesn't pick up its basket" {
   expect drawn(tab) == "0-6-4" and houses_showing(tab, ".giving") == []
 }
 
+test "any key that chooses a house is one tap, however long it's held" {
+  tab = open_tab("/")
+  (keys, repeats) = (each(("a", "e"), ("enter", "enter"), ("space", "space")), each(1..=3))
+  for (house, key) in [(0, keys.0), (4, keys.1)] {
+    tab.focus(css("#spot-{house}"))
+    tab.key_down(key)
+    for _ in 0..repeats { tab.key_repeat(key) }
+    tab.key_up(key)
+  }
+
+  expect drawn(tab) == "0-6-4" and houses_showing(tab, ".giving") == []
+}
+
 test "the tally and the houses that light up keep pace with a drag" {
   tab = open_tab("/")
   begin_drag(tab, [0, 6, 4])

@@ -61,8 +61,8 @@ view SpotButton(spot: Spot, place: Point, label: Str, children: view()) {
     tabindex="0"
     aria-label={label}
     transform="translate({place.x} {place.y})"
-    on.keydown.enter={gestures.tap(spot)}
-    on.keydown.space.prevent={gestures.tap(spot)}
+    on.keydown.enter={if not event.repeat { gestures.tap(spot) }}
+    on.keydown.space.prevent={if not event.repeat { gestures.tap(spot) }}
     on.keydown={if event.key is "Delete" | "Backspace" { game.erase(spot) }}
   >
     children()

@@ -1,5 +1,5 @@
 import test_tabs { css, open_tab, role }
-import ./player { board, click_spots, drawn, place_of, type_initials }
+import ./player { board, click_spots, drag, drawn, place_of, type_initials }
 
 with test_tabs
 
@@ -30,6 +30,14 @@ test "a click on an arrow erases it where it goes over a crossing too" {
   type_initials(tab, "af")
   click_spots(tab, [6])
   expect drawn(tab) == ""
+}
+
+test "Delete after an initial leaves alone the house that was last dragged from" {
+  tab = open_tab("/")
+  drag(tab, [2, 0])
+  type_initials(tab, "bf b")
+  tab.press("delete")
+  expect drawn(tab) == "2-0"
 }
 
 test "Undo brings back what was cleared or pushed aside, and Redo goes forward again" {

@@ -40,6 +40,27 @@ test "Delete after an initial leaves alone the house that was last dragged from"
   expect drawn(tab) == "2-0"
 }
 
+type Choosing = by_initial | by_enter | by_click
+
+test "Delete erases the arrow of the house that was just chosen, however it was chosen" {
+  set_time_limit(120s)
+  tab = open_tab("/")
+  type_initials(tab, "ae ec ca bf fd db")
+  arrows = ["0-6-4", "1-6-5", "2-0", "3-1", "4-2", "5-3"]
+  way = each(Choosing.all)
+  for house, initial in ["a", "b", "c", "d", "e", "f"] {
+    match way {
+      :by_initial => tab.press(initial)
+      :by_enter => tab.press_in(css("#spot-{house}"), "enter")
+      :by_click => click_spots(tab, [house])
+    }
+
+    tab.press("delete")
+    expect drawn(tab) == arrows.filter(arrow => arrow != arrows[house]).join(" ")
+    tab.press("ctrl+z")
+  }
+}
+
 test "Undo brings back what was cleared or pushed aside, and Redo goes forward again" {
   tab = open_tab("/")
   expect tab.is_disabled("Undo") and tab.is_disabled("Redo") and tab.is_disabled("Clear")

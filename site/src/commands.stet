@@ -27,7 +27,11 @@ pub fn press(key: KeyEvent) {
 }
 
 fn tap_by_initial(key: KeyEvent) {
-  if key.ctrl or key.meta or key.alt or key.repeat { return }
+  if key.ctrl or key.meta or key.alt or key.repeat or not game.is_planning { return }
   house = game.town.houses.find_where(it => it.name.first_bytes(1).equals_no_case_ascii(key.key))
-  gestures.tap(house else return)
+    else return
+
+  // Delete acts on the house that has the focus.
+  Window.focus("spot-{house}")
+  gestures.tap(house)
 }

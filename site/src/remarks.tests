@@ -25,6 +25,10 @@ test "an arrow that's pushed aside later in a stroke is explained too" {
   expect remark("32", "01 12").starts_with("Cy takes only one basket, so Dot's arrow gave way.")
 }
 
+test "two arrows that are pushed aside at once are both named" {
+  expect remark("10 21", "01").starts_with("Ben's and Cy's arrows gave way.")
+}
+
 test "the outcome names whoever was left out" {
   expect on_delivery(plan_of("042 23 30"))
     == "Ben was left out, and finds zucchini piled on the porch."

@@ -1,4 +1,7 @@
+import random
+import ./puzzles/august { puzzle_for }
 import ./rules/sample { arrows, plan_of }
+import ./rules/stroke { Stroke }
 
 fn remark(before: Str, gifts: Str) -> Text { on_draw(plan_of(before), arrows(gifts)) }
 
@@ -27,6 +30,24 @@ test "an arrow that's pushed aside later in a stroke is explained too" {
 
 test "two arrows that are pushed aside at once are both named" {
   expect remark("10 21", "01").starts_with("Ben's and Cy's arrows gave way.")
+}
+
+test "on every day, a stroke's remark names just the houses that it leaves with no arrow" {
+  puzzle = puzzle_for(each(1..=31))
+  (full, town) = (puzzle.solution, puzzle.solution.town)
+  for start in town.house_spots() {
+    var rng = random.new(start), stroke = Stroke(start)
+    for _ in 0..20 {
+      stroke = stroke.reaching(rng.below(puzzle.places.size), full) else continue
+      if stroke.gifts.is_empty() { continue }
+      (losses, rest) = on_draw(full, stroke.gifts).cut_text("gave way")
+      after = full.adding(stroke.gifts)
+      for house in town.house_spots() {
+        is_named = rest is not none and losses.contains("{town.name(house)}'s")
+        expect is_named == (after.arrow_from(house) is none)
+      }
+    }
+  }
 }
 
 test "the outcome names whoever was left out" {

@@ -32,6 +32,12 @@ pub fn on_draw(before: Plan, gifts: [Arrow]) -> Text {
     gifts.all(gift => gift.giver() != arrow.giver()) and gifts.any(gift => gift.clashes(arrow))
   })
 
+  // There's no room to give a reason for each.
+  if pushed_aside.size > 1 {
+    owners = pushed_aside.map(arrow => "{before.town.name(arrow.giver())}'s")
+    return "{listed(owners)} arrows gave way. {news}"
+  }
+
   loser = pushed_aside.first() else return news
   reason = if gifts.any(gift => gift.receiver() == loser.receiver()) {
     "{before.town.name(loser.receiver())} takes only one basket"
@@ -77,7 +83,7 @@ pub fn on_send(plan: Plan) -> Text {
 }
 
 pub fn on_delivery(plan: Plan) -> Text {
-  names = left_out(plan).map(house => plan.town.name(house))
+  names: List<Text> = left_out(plan).map(house => plan.town.name(house))
   if names.size == plan.town.houses.size {
     return "Nobody traded. There's zucchini on every porch."
   }
@@ -85,6 +91,13 @@ pub fn on_delivery(plan: Plan) -> Text {
   match names {
     [] => "Everyone traded, and there's no zucchini on any porch. (Better check your own.)"
     [name] => "{name} was left out, and finds zucchini piled on the porch."
-    [.., last] => "{names[..names.size - 1].join(", ")} and {last} were left out, and find zucchini on their porches."
+    else => "{listed(names)} were left out, and find zucchini on their porches."
   }
+}
+
+// As in "Ada, Ben and Cy".
+fn listed(names: [Text]) -> Text {
+  require names.size >= 2
+
+  "{names[..names.size - 1].join(", ")} and {names[names.size - 1]}"
 }

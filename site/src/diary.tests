@@ -6,3 +6,8 @@ test "the next day to win skips those that are won, and goes round the end of th
   for day in 1..=31 { diary.note_outcome(day, 0) }
   expect diary.next_to_win(5) is none and diary.ribbon_count() == 31
 }
+
+test "a saved day that isn't in August has no ribbon" {
+  diary = json.decode<Diary>(`{"entries":[[31,{"fewest_left_out":0}],[32,{"fewest_left_out":0}]]}`)
+  expect diary.ribbon_count() == 1
+}

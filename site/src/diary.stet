@@ -58,7 +58,13 @@ pub fn Diary.note_outcome(edit self, day: Day, left_out: Size) {
   entry.fewest_left_out = min(left_out, entry.fewest_left_out else left_out)
 }
 
-pub fn Diary.ribbon_count(self) -> Int { @entries.count((_, entry) => entry.fewest_left_out == 0) }
+pub fn Diary.ribbon_count(self) -> Int {
+  // The calendar calls the month won when this is 31.
+  claim 0 <= result <= 31
+  claim (result == 31) == (every day in 1..=31 { @entry(day).fewest_left_out == 0 })
+
+  @entries.count((_, entry) => entry.fewest_left_out == 0)
+}
 
 spec fn days_ahead(today: Int, day: Int) -> Int {
   if day > today { day - today } else { day + 31 - today }

@@ -63,7 +63,7 @@ pub fn Diary.ribbon_count(self) -> Int {
   claim 0 <= result <= 31
   claim (result == 31) == (every day in 1..=31 { @entry(day).fewest_left_out == 0 })
 
-  @entries.count((_, entry) => entry.fewest_left_out == 0)
+  List.filled_by(last_day, i => i + 1).count(day => @entry(day).fewest_left_out == 0)
 }
 
 spec fn days_ahead(today: Int, day: Int) -> Int {

@@ -14,7 +14,7 @@ test "keys don't reach the map while the instructions are open" {
 }
 
 test "the largest neighborhood and every button fit on a phone" {
-  (width, height) = each((360, 700), (800, 390))
+  (width, height) = each((320, 568), (360, 700), (800, 390))
   tab = open_tab("/?day=31")
   tab.resize(width, height)
   expect not tab.overflows_horizontally(css("html"))

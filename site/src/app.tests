@@ -1,4 +1,4 @@
-import test_tabs { css, open_tab, wait }
+import test_tabs { BrowserTab, css, open_tab, wait }
 import ./player { drag, drawn, type_initials }
 import ./puzzles/august { puzzle_for }
 
@@ -21,6 +21,32 @@ test "the largest neighborhood and every button fit on a phone" {
   for box in tab.bounding_boxes(css(".yard, button")) {
     expect box.x >= 0.0 and box.x + box.width <= F64(width)
     expect box.y >= 0.0 and box.y + box.height <= F64(height)
+  }
+}
+
+fn expect_buttons_fit(tab: BrowserTab, width: Int) {
+  expect not tab.overflows_horizontally(css("html, footer, footer button, dialog"))
+  for box in tab.bounding_boxes(css("button")) {
+    expect box.x >= 0.0 and box.x + box.width <= F64(width)
+  }
+}
+
+test "every screen's buttons fit, where each layout is at its narrowest" {
+  set_time_limit(120s)
+  (width, height) = each((320, 568), (704, 1000), (992, 1300), (568, 320), (992, 600))
+  tab = open_tab("/")
+  tab.resize(width, height)
+  tab.set_frame_rate(2)
+  expect_buttons_fit(tab, width)
+  type_initials(tab, "ae ec ca bf fd db s")
+  expect_buttons_fit(tab, width)
+  wait(5s)
+  expect tab.is_visible("On to August 2")
+  expect_buttons_fit(tab, width)
+  for popup in ["August 1", "How to play"] {
+    tab.click(popup)
+    expect_buttons_fit(tab, width)
+    tab.click("Close")
   }
 }
 

@@ -41,3 +41,7 @@ button { min-height: 2.75rem; white-space: nowrap; }
   p { font-size: 0.85rem; }
   .wordy { position: absolute; clip-path: inset(50%); }
 }
+
+@media (width < 22.5rem) {
+  .primary { min-width: 0; padding-inline: 0.5rem; }
+}

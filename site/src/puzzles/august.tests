@@ -1,4 +1,4 @@
-import ../rules/referee { routes_in, wins_in }
+import ../rules/referee { deduced_in, routes_in, wins_in }
 import ../rules/sample { plan_of }
 import ../rules/search { all_arrows, completion, open_gifts }
 import ../rules/town { Spot, Town }
@@ -36,6 +36,12 @@ test "all the wins that the referee finds have the same houses give to the same 
   wins = wins_in(solution.town)
   expect not wins.is_empty()
   for win in wins { expect win.map(route => (route.from, route.to)) == planted }
+}
+
+test "on every day, the referee can tell who gives to whom without guessing" {
+  solution = puzzle_for(each(1..=31)).solution
+  expect Set.of(deduced_in(solution.town).map(route => (route.from, route.to)))
+    == Set.of(solution.arrows.map(gift => (gift.giver(), gift.receiver())))
 }
 
 test "the search knows the same routes as the referee, on every day's map" {

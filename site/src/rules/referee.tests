@@ -50,6 +50,23 @@ fn wins_from(house: Int, free: [Route], house_count: Int) -> List<List<Route>> {
   })
 }
 
+// The wanted routes that are left after crossing out, again and again, each one that would leave
+// some house with no way to give or no way to receive.
+pub fn deduced_in(town: Town) -> List<Route> {
+  var routes = routes_in(town).filter(route => route.is_wanted)
+  loop {
+    kept = routes.filter(route => {
+      rest = routes.filter(other => other == route or other.can_go_with(route))
+      every house in 0..town.houses.size {
+        rest.any(other => other.from == house) and rest.any(other => other.to == house)
+      }
+    })
+
+    if kept == routes { return kept }
+    routes = kept
+  }
+}
+
 // The loop has to go round the square, and no two sides that touch can both go by the crossing.
 test "the referee finds the square's seven wins" {
   wins = wins_in(square()).map(win => win.map(route => route.arrow))

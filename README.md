@@ -10,11 +10,19 @@ There's a neighborhood for each day of the month, growing from 6 houses to 16.
 
 It's written in Stet, whose pages are experimental. It has been tried only in Chromium, and not with a screen reader.
 
+## Open questions for the owner
+
+1. **Should choosing two neighbors go round a path that's taken?** Today it always takes the direct path, and replaces the arrow there. So following a hint by tapping just its two houses, and not the crossings that it lights up, can cost an arrow. That's so for 10 of the 364 hints that solve the month from empty maps. Going round would do part of the puzzle for the player.
+2. **Should saves outlast a crash?** A browser that's killed can lose its last minute of arrows and ribbons. The storage area `:unsent` would keep them, but existing saves would have to be moved, and an older build wouldn't see later progress.
+3. **Should a damaged save be salvaged?** If any of it can't be read, the month starts over without a word, and the old text is kept under `diary.unread`. The page writes no such save itself. It could say so, or keep the days that can be read.
+4. **Should each day have a save of its own?** If two tabs save within a few milliseconds, one change is lost, even on different days. A tab saves only when the player acts in it, so it took a script to do this. Separate saves would need a new format.
+5. **Should it be playable with a screen reader?** Houses, crossings and remarks have words, but the arrows on the map and a hint's route don't.
+
 ## How to play
 
 - **Draw** by dragging from a house to one that wants its basket, and on round the loop. Or tap the giver and then the receiver, or type their initials.
 - **Choose a route** by going over the stone crossings. Arrows may meet at a crossing, but can't share a path or cut through a yard.
-- **Erase** an arrow by tapping it. A new arrow replaces any that has its giver, its receiver or one of its paths. An unwanted gift can be drawn, but it's marked, and its loop won't trade.
+- **Erase** an arrow by tapping it, or by choosing its giver and pressing Delete. A new arrow replaces any that has its giver, its receiver or one of its paths, and the page says whose gave way. An unwanted gift can be drawn, but it's marked, and its loop won't trade.
 - **Hint** shows an arrow to draw next, or one of yours that's in the way.
 - **Send the baskets** whenever you like. Leaving nobody out wins that day's ribbon.
 
@@ -28,14 +36,15 @@ These are proved, for every neighborhood, plan and diary. What it means to keep 
 |-|-|-|
 | Each house gives at most one basket and receives at most one, and no path is used twice in either direction. | rules/plan.stet | |
 | Every arrow in a plan runs along the paths from one house to another, and through nobody's yard. | rules/plan.stet | Where its line is drawn on the map |
-| Any such arrow can be drawn, alone or as part of a drag, and it removes just the arrows that have its giver, its receiver or one of its paths. | rules/plan.stet | Which arrows a gesture means |
+| A plan accepts any such arrow, alone or among several, and it removes just the arrows that have its giver, its receiver or one of its paths. | rules/plan.stet | Which arrows a gesture means |
 | Erasing removes that house's arrow and no other. | rules/plan.stet | Which arrow a tap is on |
 | Drawing a saved plan's arrows on the same neighborhood brings them all back. | rules/plan.stet | The browser's storage, and that the neighborhood is the same |
 | The gifts that trade are exactly those in closed loops where every receiver wants what arrives. None is counted twice. | rules/trade.stet | The tally and the baskets that are shown |
 | The households left out are exactly those that receive nothing. None is counted twice, and nobody who gives a basket is among them. | rules/trade.stet | The zucchini that are shown |
-| Recording an outcome keeps the day's best and changes nothing else. Recording a day's arrows keeps them, and changes no outcome and no other day's arrows. So neither takes a ribbon away. | diary.stet | That the page records the right things, and counting the ribbons |
+| Recording an outcome keeps the day's best and changes nothing else. Recording a day's arrows keeps them, and changes no outcome and no other day's arrows. So neither takes a ribbon away. | diary.stet | That the page records the right things, starting from the newest save |
+| The count of ribbons is at most 31, and is 31 just when every day has one. | diary.stet | That a smaller count is right |
 | The next day to win is the next one without a ribbon, going round the end of the month. | diary.stet | The button that leads there |
-| A hint never suggests an unwanted gift or one that would replace an arrow, and only asks for an arrow to be erased if it's there. | hints.stet | That there's a hint, that it helps, and that its reason is true |
+| A hint never suggests an unwanted gift, or one that would replace an arrow if it's drawn by the hint's route, and only asks for an arrow to be erased if it's there. | hints.stet | That there's a hint, that it keeps to the paths, that it helps, and that its reason is true |
 | A generated wish list is in the crops' fixed order, whichever wish the solution meets. | puzzles/planting.stet | The order that's shown |
 
 **Every neighborhood has a planted solution that includes all the houses.** That's checked at run time, each time a neighborhood is made, and it's proved that none can exist without passing the check (puzzles/puzzle.stet). That the generator finds one is only tested, for all 31 days.
@@ -44,11 +53,13 @@ Everything in the table's last column is only tested, and so are these. The refe
 
 - All 31 days have the houses, wishes, paths and places in puzzles/published.txt, both from the generator and on the page.
 - Each day has just one answer to who gives to whom, by the referee. Over the month, no place on a wish list is much likelier than another to hold the answer.
-- The generator keeps only puzzles that its own solver can reason out without guessing. Nothing else judges that.
+- On each day, the referee can reason out who gives to whom without guessing. How hard the routes are to choose isn't judged.
 - On each day, from random scribbles of every size, following the hints wins, and the referee agrees with all that they say. An arrow that's told to try another route really is in the way.
 - On each day, a drag along any route draws that arrow, and choosing two houses on an empty map joins them by a shortest route. That's tested on the rules, and the page's drags, taps and keys on a few days.
+- On each day, the solution's arrows can be tapped all along their lines, and a move's remark names every house that it leaves with no arrow. On the first, a touch that isn't finished changes nothing.
 - On the first two days, random sessions of drawing, erasing, undoing, sending, reloading and changing the day show the same arrows, tally, zucchini and calendar as a plain model.
-- Two tabs keep each other's arrows and ribbons. A browser has no lock on its storage, so if both save within a few milliseconds, one change may still be lost.
+- Two tabs keep each other's arrows and ribbons, even if one has missed the other's save, unless both save at the same instant.
+- The buttons fit screens from 320 pixels wide upright, and from 568 on their side.
 
 ## The code
 

@@ -104,3 +104,30 @@ test "the second day's swap works as its opening remark says" {
   type_initials(tab, "c")
   expect drawn(tab, only: ".trading") == "0-6-2 2-0"
 }
+
+test "two neighbors are joined by the crossing if their path is taken, unless it's dragged along" {
+  tab = open_tab("/?day=2")
+  if each(true, false) { type_initials(tab, "ac ca") } else { click_spots(tab, [0, 2, 2, 0]) }
+  expect drawn(tab) == "0-2 2-6-0" and tab.texts(css(".tally b")) == ["2/6"]
+
+  tab.click("Undo")
+  drag(tab, [2, 0])
+  expect drawn(tab) == "2-0"
+  expect tab.has_text(role(:status), "That path is too narrow to share, so Ada's arrow gave way.")
+}
+
+test "two neighbors with no other route are joined by the path that's taken" {
+  tab = open_tab("/?day=4")
+  type_initials(tab, "ce ec")
+  expect drawn(tab) == "4-2" and tab.has_text(role(:status), "Cy's arrow gave way.")
+}
+
+test "two neighbors are joined the long way if it's free, and the short way if both cost an arrow" {
+  tab = open_tab("/?day=6")
+  type_initials(tab, "dg gd")
+  expect drawn(tab) == "3-6 6-8-9-3"
+
+  tab.click("Clear")
+  type_initials(tab, "ae dg gd")
+  expect drawn(tab) == "0-9-8-4 6-3" and tab.has_text(role(:status), "Dot's arrow gave way.")
+}

@@ -55,7 +55,7 @@ pub fn tap(spot: Spot) {
   }
 
   if spot == begun.giver() { return cancel() }
-  longer = begun.reaching(spot, game.plan) else {
+  longer = begun.choosing(spot, game.plan) else {
     @prompt = remarks.on_no_way(game.town, begun.giver())
     return
   }

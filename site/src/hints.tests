@@ -5,6 +5,7 @@ import ./puzzles/august { puzzle_for }
 import ./rules/referee { Route, routes_in, wins_in }
 import ./rules/sample { arrows, plan_of }
 import ./rules/search { all_arrows }
+import ./rules/stroke { Stroke }
 import ./rules/trade { left_out }
 
 fn words_for(plan: Str) -> Text? { hint_for(plan_of(plan), plan_of("01 12 23 30"))?.words }
@@ -53,6 +54,20 @@ test "following the hints wins any day, from any scribble" {
   for _ in 0..2 * plan.town.houses.size {
     hint = hint_for(plan, puzzle.solution) else break
     follow(hint, edit plan)
+  }
+
+  expect left_out(plan).is_empty()
+}
+
+test "choosing just the two houses of each hint wins any day, and never costs an arrow" {
+  puzzle = puzzle_for(each(1..=31))
+  var plan = puzzle.blank_plan()
+  for _ in 0..2 * plan.town.houses.size {
+    hint = hint_for(plan, puzzle.solution) else break
+    expect hint.advice == :draw
+    gifts = Stroke(hint.arrow.giver()).choosing(hint.arrow.receiver(), plan)?.gifts else []
+    expect plan.adding(gifts).arrows == plan.arrows + gifts
+    plan = plan.adding(gifts)
   }
 
   expect left_out(plan).is_empty()

@@ -35,6 +35,13 @@ pub spec fn compete(a: Arrow, b: Arrow) -> Bool {
     })
 }
 
+// Whether `gift` would take a path from an arrow that could otherwise stay.
+pub spec fn pushes_aside(gift: Arrow, other: Arrow) -> Bool {
+  compete(other, gift)
+    and other.stops.first() != gift.stops.first()
+    and other.stops.last() != gift.stops.last()
+}
+
 pub spec fn is_wished_for(gift: Arrow, houses: [House]) -> Bool {
   houses.get(gift.stops[0]) is some(giver)
     and houses.get(gift.stops[gift.stops.size - 1]) is some(receiver)

@@ -2,6 +2,7 @@
 import ./arrow { Arrow }
 import ./crops { Crop }
 import ./plan { Plan }
+import ./rulebook { keeps_to_the_paths, pushes_aside }
 import ./search { walks_from }
 import ./town { Spot, Town }
 
@@ -30,6 +31,30 @@ pub fn Stroke.reaching(self, spot: Spot, plan: Plan) -> Stroke? {
   stops = @trail + (try way).stops[1..]
   if not plan.town.is_house(spot) { return Stroke { gifts: @gifts, trail: stops } }
   Stroke { gifts: @gifts + [Arrow { stops }], trail: [spot] }
+}
+
+// The stroke once `spot` has been chosen, by a tap or a key. It's none if there's no way there.
+pub fn Stroke.choosing(self, spot: Spot, plan: Plan) -> Stroke? { @reaching(spot, plan) }
+
+// `route` is any way to join the two houses.
+pub proof fn two_houses_are_joined_by_the_best_route(plan: Plan, route: Arrow) {
+  require keeps_to_the_paths(route, plan.town)
+  claim Stroke(route.giver()).choosing(route.receiver(), plan)?.gifts is some([gift])
+    and gift.stops.first() == route.stops.first()
+    and gift.stops.last() == route.stops.last()
+    and (plan.arrows.count(it => pushes_aside(gift, it)), gift.stops.size)
+      <= (plan.arrows.count(it => pushes_aside(route, it)), route.stops.size)
+}
+
+pub proof fn no_arrow_is_pushed_off_its_path_if_a_route_is_free(plan: Plan, free: Arrow) {
+  require keeps_to_the_paths(free, plan.town)
+  require every other in plan.arrows { not pushes_aside(free, other) }
+  claim Stroke(free.giver()).choosing(free.receiver(), plan) is some(stroke)
+    and every other in plan.arrows {
+      other.stops.first() == free.stops.first()
+        or other.stops.last() == free.stops.last()
+        or plan.adding(stroke.gifts).arrows.has(other)
+    }
 }
 
 // Takes back the arrow that has just been finished, as far as `spot`.

@@ -1,6 +1,6 @@
 import random
 import ../puzzles/august { puzzle_for }
-import ./referee { routes_in }
+import ./referee { Route, routes_in }
 import ./sample { arrows, plan_of, spots, square }
 import ./town { Footpath }
 
@@ -70,6 +70,40 @@ test "on every day, two houses are joined by a shortest route, unless they have 
         expect ways.is_empty()
       }
     }
+  }
+}
+
+// How many arrows a route pushes aside, and then how long it is.
+fn cost(route: Route, drawn: [Route]) -> (Int, Int) {
+  others = drawn.filter(it => it.from != route.from and it.to != route.to)
+  (others.count(it => it.paths & route.paths != 0), route.arrow.stops.size)
+}
+
+test "on every day, two chosen houses are joined by a route that costs least, whatever is drawn" {
+  blank = puzzle_for(each(1..=31)).blank_plan()
+  routes = routes_in(blank.town)
+  for size in [0, 3, 8, 30] {
+    var rng = random.new(size)
+    plan = blank.adding(rng.sample(routes, size).map(route => route.arrow))
+    drawn = routes.filter(route => plan.arrows.has(route.arrow))
+    for giver in blank.town.house_spots() {
+      for receiver in blank.town.house_spots() {
+        ways = routes.filter(it => it.from == giver and it.to == receiver)
+        gifts = Stroke(giver).choosing(receiver, plan)?.gifts else []
+        chosen = ways.first_where(way => gifts == [way.arrow])
+        expect gifts.is_empty() == ways.is_empty()
+        expect chosen.map(way => cost(way, drawn)) == ways.map(way => cost(way, drawn)).min()
+      }
+    }
+  }
+}
+
+test "on every day, a route that's chosen crossing by crossing is drawn, whatever is in its way" {
+  plan = puzzle_for(each(1..=31)).solution
+  for route in routes_in(plan.town).filter(it => it.arrow.stops.size > 2) {
+    var stroke = Stroke(route.from)
+    for stop in route.arrow.stops[1..] { stroke = stroke.choosing(stop, plan) else stroke }
+    expect stroke.gifts == [route.arrow]
   }
 }
 

@@ -12,16 +12,15 @@ It's written in Stet, whose pages are experimental. It has been tried only in Ch
 
 ## Open questions for the owner
 
-1. **Should choosing two neighbors go round a path that's taken?** Today it always takes the direct path, and replaces the arrow there. So following a hint by tapping just its two houses, and not the crossings that it lights up, can cost an arrow. That's so for 10 of the 364 hints that solve the month from empty maps. Going round would do part of the puzzle for the player.
-2. **Should saves outlast a crash?** A browser that's killed can lose its last minute of arrows and ribbons. The storage area `:unsent` would keep them, but existing saves would have to be moved, and an older build wouldn't see later progress.
-3. **Should a damaged save be salvaged?** If any of it can't be read, the month starts over without a word, and the old text is kept under `diary.unread`. The page writes no such save itself. It could say so, or keep the days that can be read.
-4. **Should each day have a save of its own?** If two tabs save within a few milliseconds, one change is lost, even on different days. A tab saves only when the player acts in it, so it took a script to do this. Separate saves would need a new format.
-5. **Should it be playable with a screen reader?** Houses, crossings and remarks have words, but the arrows on the map and a hint's route don't.
+1. **Should saves outlast a crash?** A browser that's killed can lose its last minute of arrows and ribbons. The storage area `:unsent` would keep them, but existing saves would have to be moved, and an older build wouldn't see later progress.
+2. **Should a damaged save be salvaged?** If any of it can't be read, the month starts over without a word, and the old text is kept under `diary.unread`. The page writes no such save itself. It could say so, or keep the days that can be read.
+3. **Should each day have a save of its own?** If two tabs save within a few milliseconds, one change is lost, even on different days. A tab saves only when the player acts in it, so it took a script to do this. Separate saves would need a new format.
+4. **Should it be playable with a screen reader?** Houses, crossings and remarks have words, but the arrows on the map and a hint's route don't.
 
 ## How to play
 
 - **Draw** by dragging from a house to one that wants its basket, and on round the loop. Or tap the giver and then the receiver, or type their initials.
-- **Choose a route** by going over the stone crossings. Arrows may meet at a crossing, but can't share a path or cut through a yard.
+- **Choose a route** by going over the stone crossings. Arrows may meet at a crossing, but can't share a path or cut through a yard. If you tap or type just the two houses, the arrow takes the route that pushes the fewest arrows aside, and of those the one with the fewest paths. The giver's old arrow and the one that the receiver was getting don't count, and no arrow is ever moved to make room. A drag along a path takes that path.
 - **Erase** an arrow by tapping it, or by choosing its giver and pressing Delete. A new arrow replaces any that has its giver, its receiver or one of its paths, and the page says whose gave way. An unwanted gift can be drawn, but it's marked, and its loop won't trade.
 - **Hint** shows an arrow to draw next, or one of yours that's in the way.
 - **Send the baskets** whenever you like. Leaving nobody out wins that day's ribbon.

@@ -64,7 +64,8 @@ test "Delete erases the arrow of the house that was just chosen, however it was 
 test "Undo brings back what was cleared or pushed aside, and Redo goes forward again" {
   tab = open_tab("/")
   expect tab.is_disabled("Undo") and tab.is_disabled("Redo") and tab.is_disabled("Clear")
-  type_initials(tab, "ca ac")
+  type_initials(tab, "ca")
+  drag(tab, [0, 2])
   tab.click("Clear")
   expect drawn(tab) == ""
   tab.click("Undo")
@@ -96,9 +97,9 @@ test "the second day's swap works as its opening remark says" {
   tab = open_tab("/?day=2")
   expect tab.has_text(role(:status), "If two houses swap, one has to go by the crossing.")
   type_initials(tab, "ac ca")
-  expect drawn(tab) == "2-0"
-  expect tab.has_text(role(:status), "That path is too narrow to share, so Ada's arrow gave way.")
+  expect drawn(tab, only: ".trading") == "0-2 2-6-0"
 
+  drag(tab, [2, 0])
   type_initials(tab, "a")
   tab.press_in(css("#spot-6"), "enter")
   type_initials(tab, "c")

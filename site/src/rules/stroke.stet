@@ -34,7 +34,12 @@ pub fn Stroke.reaching(self, spot: Spot, plan: Plan) -> Stroke? {
 }
 
 // The stroke once `spot` has been chosen, by a tap or a key. It's none if there's no way there.
-pub fn Stroke.choosing(self, spot: Spot, plan: Plan) -> Stroke? { @reaching(spot, plan) }
+pub fn Stroke.choosing(self, spot: Spot, plan: Plan) -> Stroke? {
+  if @trail.size > 1 or not plan.town.is_house(spot) { return @reaching(spot, plan) }
+
+  // Two houses, with no crossing chosen between them, say nothing of the route.
+  Stroke { gifts: @gifts + [try @clearest_way_to(spot, plan)], trail: [spot] }
+}
 
 // `route` is any way to join the two houses.
 pub proof fn two_houses_are_joined_by_the_best_route(plan: Plan, route: Arrow) {
@@ -65,15 +70,19 @@ fn Stroke.backed_up_to(self, spot: Spot) -> Stroke? {
   Stroke { gifts: @gifts[..@gifts.size - 1], trail: stops[..at + 1] }
 }
 
-// A single path is taken as what the player meant. Otherwise this finds the way from the tip that
-// pushes the fewest other arrows aside.
+// A single path is taken as what the player meant.
 fn Stroke.way_to(self, spot: Spot, plan: Plan) -> Arrow? {
+  step = Arrow { stops: [@tip(), spot] }
+  if plan.town.neighbors(@tip()).has(spot) and @can_take(step) { return step }
+  @clearest_way_to(spot, plan)
+}
+
+// The way from the tip that pushes the fewest other arrows aside, and of those the shortest.
+fn Stroke.clearest_way_to(self, spot: Spot, plan: Plan) -> Arrow? {
   walks = walks_from(plan.town, @tip()).map(stops => Arrow { stops })
   ways = walks.filter(way => way.receiver() == spot and @can_take(way))
   others = plan.adding(@gifts).arrows.filter(it => it.giver() != @giver() and it.receiver() != spot)
-  ways.min_by(way => {
-    (way.stops.size > 2, others.count(other => other.shares_path(way)), way.stops.size)
-  })
+  ways.min_by(way => (others.count(other => other.shares_path(way)), way.stops.size))
 }
 
 // A stroke never undoes its own arrows by going on, and it ends when it has closed a loop.

@@ -36,6 +36,7 @@ These are proved, for every neighborhood, plan and diary. What it means to keep 
 | Each house gives at most one basket and receives at most one, and no path is used twice in either direction. | rules/plan.stet | |
 | Every arrow in a plan runs along the paths from one house to another, and through nobody's yard. | rules/plan.stet | Where its line is drawn on the map |
 | A plan accepts any such arrow, alone or among several, and it removes just the arrows that have its giver, its receiver or one of its paths. | rules/plan.stet | Which arrows a gesture means |
+| Choosing two houses never pushes an arrow off its path when a free route joins them. No route between them pushes fewer arrows aside than the one that's taken, or as few with fewer paths. | rules/stroke.stet | That the route taken keeps to the paths, that the search ends, and that the page's taps and keys use it |
 | Erasing removes that house's arrow and no other. | rules/plan.stet | Which arrow a tap is on |
 | Drawing a saved plan's arrows on the same neighborhood brings them all back. | rules/plan.stet | The browser's storage, and that the neighborhood is the same |
 | The gifts that trade are exactly those in closed loops where every receiver wants what arrives. None is counted twice. | rules/trade.stet | The tally and the baskets that are shown |
@@ -54,7 +55,7 @@ Everything in the table's last column is only tested, and so are these. The refe
 - Each day has just one answer to who gives to whom, by the referee. Over the month, no place on a wish list is much likelier than another to hold the answer.
 - On each day, the referee can reason out who gives to whom without guessing. How hard the routes are to choose isn't judged.
 - On each day, from random scribbles of every size, following the hints wins, and the referee agrees with all that they say. An arrow that's told to try another route really is in the way.
-- On each day, a drag along any route draws that arrow, and choosing two houses on an empty map joins them by a shortest route. That's tested on the rules, and the page's drags, taps and keys on a few days.
+- On each day, dragging along any route, or choosing its crossings, draws that arrow. Choosing two houses joins them by one of the referee's best routes, and doing so for each hint wins from an empty map without costing an arrow. That's tested on the rules, and the page's drags, taps and keys on a few days.
 - On each day, the solution's arrows can be tapped all along their lines, and a move's remark names every house that it leaves with no arrow. On the first, a touch that isn't finished changes nothing.
 - On the first two days, random sessions of drawing, erasing, undoing, sending, reloading and changing the day show the same arrows, tally, zucchini and calendar as a plain model.
 - Two tabs keep each other's arrows and ribbons, even if one has missed the other's save, unless both save at the same instant.

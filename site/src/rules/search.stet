@@ -2,21 +2,74 @@
 // proposes. The hints also rely on it to overlook nothing, which is only tested.
 import ./arrow { Arrow }
 import ./plan { Plan }
-import ./rulebook { compete, is_wished_for }
+import ./rulebook { are_joined, compete, is_wished_for, keeps_to_the_paths }
 import ./town { Spot, Town }
+
+// Whether `walks` has each walk that's one path longer than this one.
+spec fn has_each_next_step(walks: [List<Spot>], walk: [Spot], town: Town) -> Bool {
+  every next: Spot {
+    if are_joined(walk[walk.size - 1], next, town) and not walk.has(next) {
+      any longer in walks { longer == walk + [next] }
+    }
+  }
+}
+
+proof fn is_walked_as_far_as(size: Int, route: Arrow, walks: [List<Spot>], town: Town) {
+  require keeps_to_the_paths(route, town) and 2 <= size <= route.stops.size
+  require has_each_next_step(walks, [route.stops[0]], town)
+  require every walk in walks {
+    walk.size >= 2 and (town.is_house(walk[walk.size - 1]) or has_each_next_step(walks, walk, town))
+  }
+
+  claim any walk in walks { walk == route.stops[..size] }
+
+  if size > 2 { is_walked_as_far_as(size - 1, route, walks, town) }
+  prove has_each_next_step(walks, route.stops[..size - 1], town)
+  prove not route.stops[..size - 1].has(route.stops[size - 1])
+  prove are_joined(route.stops[size - 2], route.stops[size - 1], town)
+  prove route.stops[..size] == route.stops[..size - 1] + [route.stops[size - 1]]
+}
 
 // Every way to walk from `start` without passing through a house or coming back to a spot, shortest
 // first. A walk may end at a crossing.
 pub fn walks_from(town: Town, start: Spot) -> List<List<Spot>> {
+  claim every walk in result { walk.size >= 2 and walk[0] == start }
+  claim every route: Arrow {
+    if keeps_to_the_paths(route, town) and route.stops[0] == start { result.has(route.stops) }
+  }
+
   var walks: List<List<Spot>> = town.neighbors(start).map(next => [start, next])
   var extended = 0
   while extended < walks.size {
+    invariant every it in walks { it.size >= 2 and it[0] == start }
+    invariant has_each_next_step(walks, [start], town)
+    invariant 0 <= extended <= walks.size
+    invariant every i in 0..extended {
+      town.is_house(walks[i][walks[i].size - 1]) or has_each_next_step(walks, walks[i], town)
+    }
+
     walk = copy walks[extended]
     extended += 1
     end = walk[walk.size - 1]
     if town.is_house(end) { continue }
+    spec before = walks
     for next in town.neighbors(end) {
       if not walk.has(next) { walks.push(walk + [next]) }
+    }
+
+    prove every it in before { walks.has(it) }
+    prove every next in town.neighbors(end) {
+      walk.has(next) or any longer in walks { longer == walk + [next] }
+    }
+
+    prove has_each_next_step(walks, walk, town)
+  }
+
+  prove every route: Arrow {
+    if keeps_to_the_paths(route, town) and route.stops[0] == start { walks.has(route.stops) }
+  } by {
+    if keeps_to_the_paths(route, town) and route.stops[0] == start {
+      is_walked_as_far_as(route.stops.size, route, walks, town)
     }
   }
 

@@ -2,7 +2,7 @@
 import ./arrow { Arrow }
 import ./crops { Crop }
 import ./plan { Plan }
-import ./rulebook { keeps_to_the_paths, pushes_aside }
+import ./rulebook { compete, keeps_to_the_paths, pushes_aside }
 import ./search { walks_from }
 import ./town { Spot, Town }
 
@@ -41,25 +41,38 @@ pub fn Stroke.choosing(self, spot: Spot, plan: Plan) -> Stroke? {
   Stroke { gifts: @gifts + [try @clearest_way_to(spot, plan)], trail: [spot] }
 }
 
-// `route` is any way to join the two houses.
-pub proof fn two_houses_are_joined_by_the_best_route(plan: Plan, route: Arrow) {
-  require keeps_to_the_paths(route, plan.town)
-  claim Stroke(route.giver()).choosing(route.receiver(), plan)?.gifts is some([gift])
-    and gift.stops.first() == route.stops.first()
+// It joins the same houses, and pushes fewer arrows aside, or as many by a way that's no longer.
+spec fn is_as_good(gift: Arrow, route: Arrow, plan: Plan) -> Bool {
+  gift.stops.first() == route.stops.first()
     and gift.stops.last() == route.stops.last()
     and (plan.arrows.count(it => pushes_aside(gift, it)), gift.stops.size)
       <= (plan.arrows.count(it => pushes_aside(route, it)), route.stops.size)
 }
 
+// `route` is any way to join the two houses.
+pub proof fn two_houses_are_joined_by_the_best_route(plan: Plan, route: Arrow) {
+  require keeps_to_the_paths(route, plan.town)
+  claim if Stroke(route.giver()).choosing(route.receiver(), plan) returns stroke {
+    stroke?.gifts is some([gift]) and is_as_good(gift, route, plan)
+  }
+}
+
 pub proof fn no_arrow_is_pushed_off_its_path_if_a_route_is_free(plan: Plan, free: Arrow) {
   require keeps_to_the_paths(free, plan.town)
   require every other in plan.arrows { not pushes_aside(free, other) }
-  claim Stroke(free.giver()).choosing(free.receiver(), plan) is some(stroke)
-    and every other in plan.arrows {
-      other.stops.first() == free.stops.first()
-        or other.stops.last() == free.stops.last()
-        or plan.adding(stroke.gifts).arrows.has(other)
-    }
+  claim if Stroke(free.giver()).choosing(free.receiver(), plan) returns stroke {
+    stroke?.gifts is some(gifts)
+      and if plan.adding(gifts) returns after {
+        every other in plan.arrows {
+          other.stops.first() == free.stops.first()
+            or other.stops.last() == free.stops.last()
+            or after.arrows.has(other)
+        }
+      }
+  }
+
+  two_houses_are_joined_by_the_best_route(plan, free)
+  prove plan.arrows.count(it => pushes_aside(free, it)) == 0
 }
 
 // Takes back the arrow that has just been finished, as far as `spot`.
@@ -79,10 +92,53 @@ fn Stroke.way_to(self, spot: Spot, plan: Plan) -> Arrow? {
 
 // The way from the tip that pushes the fewest other arrows aside, and of those the shortest.
 fn Stroke.clearest_way_to(self, spot: Spot, plan: Plan) -> Arrow? {
+  claim every route: Arrow {
+    if self == Stroke(route.giver())
+        and route.receiver() == spot
+        and keeps_to_the_paths(route, plan.town) {
+      result is some(way) and is_as_good(way, route, plan)
+    }
+  }
+
   walks = walks_from(plan.town, @tip()).map(stops => Arrow { stops })
   ways = walks.filter(way => way.receiver() == spot and @can_take(way))
   others = plan.adding(@gifts).arrows.filter(it => it.giver() != @giver() and it.receiver() != spot)
+  prove every route: Arrow {
+    if self == Stroke(route.giver())
+        and route.receiver() == spot
+        and keeps_to_the_paths(route, plan.town) {
+      walks.has(route) and @can_take(route) and ways.has(route)
+    }
+  }
+
+  prove every way in ways { way.giver() == @tip() and way.receiver() == spot }
+  prove if @gifts.is_empty() {
+    others == plan.arrows.filter(it => it.giver() != @giver() and it.receiver() != spot)
+  }
+
+  prove every way in ways {
+    if @gifts.is_empty() and @trail.size == 1 {
+      others.count(other => other.shares_path(way))
+        == plan.arrows.count(it => pushes_aside(way, it))
+    }
+  } by {
+    counts_what_is_pushed_aside(way, plan.arrows)
+  }
+
   ways.min_by(way => (others.count(other => other.shares_path(way)), way.stops.size))
+}
+
+proof fn counts_what_is_pushed_aside(way: Arrow, arrows: [Arrow]) {
+  claim arrows
+      .filter(it => it.giver() != way.giver() and it.receiver() != way.receiver())
+      .count(other => other.shares_path(way))
+    == arrows.count(it => pushes_aside(way, it))
+
+  if arrows.size > 0 {
+    counts_what_is_pushed_aside(way, arrows[..arrows.size - 1])
+    prove arrows == arrows[..arrows.size - 1] + [arrows[arrows.size - 1]]
+    prove arrows[arrows.size - 1].clashes(way) == compete(arrows[arrows.size - 1], way)
+  }
 }
 
 // A stroke never undoes its own arrows by going on, and it ends when it has closed a loop.

@@ -1,5 +1,6 @@
 // A neighborhood's houses, and the garden paths between them.
 import ./crops { Crop }
+import ./rulebook { are_joined }
 
 // The number of a place where paths meet. A town's houses come first, and then its crossings.
 pub type Spot = Size
@@ -23,6 +24,8 @@ pub fn Town.is_house(self, spot: Spot) -> Bool { spot < @houses.size }
 pub fn Town.house_spots(self) -> List<Spot> { List.filled_by(@houses.size, i => Size(i)) }
 
 pub fn Town.neighbors(self, spot: Spot) -> List<Spot> {
+  claim every other: Spot { result.has(other) == are_joined(spot, other, self) }
+
   @paths.filter_map(path => path.other_end(spot))
 }
 

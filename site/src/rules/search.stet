@@ -24,10 +24,6 @@ proof fn is_walked_as_far_as(size: Int, route: Arrow, walks: [List<Spot>], town:
   claim any walk in walks { walk == route.stops[..size] }
 
   if size > 2 { is_walked_as_far_as(size - 1, route, walks, town) }
-  prove has_each_next_step(walks, route.stops[..size - 1], town)
-  prove not route.stops[..size - 1].has(route.stops[size - 1])
-  prove are_joined(route.stops[size - 2], route.stops[size - 1], town)
-  prove route.stops[..size] == route.stops[..size - 1] + [route.stops[size - 1]]
 }
 
 // Every way to walk from `start` without passing through a house or coming back to a spot, shortest
@@ -43,7 +39,6 @@ pub fn walks_from(town: Town, start: Spot) -> List<List<Spot>> {
   while extended < walks.size {
     invariant every it in walks { it.size >= 2 and it[0] == start }
     invariant has_each_next_step(walks, [start], town)
-    invariant 0 <= extended <= walks.size
     invariant every i in 0..extended {
       town.is_house(walks[i][walks[i].size - 1]) or has_each_next_step(walks, walks[i], town)
     }
@@ -52,17 +47,13 @@ pub fn walks_from(town: Town, start: Spot) -> List<List<Spot>> {
     extended += 1
     end = walk[walk.size - 1]
     if town.is_house(end) { continue }
-    spec before = walks
     for next in town.neighbors(end) {
       if not walk.has(next) { walks.push(walk + [next]) }
     }
 
-    prove every it in before { walks.has(it) }
     prove every next in town.neighbors(end) {
       walk.has(next) or any longer in walks { longer == walk + [next] }
     }
-
-    prove has_each_next_step(walks, walk, town)
   }
 
   prove every route: Arrow {

@@ -72,7 +72,6 @@ pub proof fn no_arrow_is_pushed_off_its_path_if_a_route_is_free(plan: Plan, free
   }
 
   two_houses_are_joined_by_the_best_route(plan, free)
-  prove plan.arrows.count(it => pushes_aside(free, it)) == 0
 }
 
 // Takes back the arrow that has just been finished, as far as `spot`.

@@ -12,6 +12,25 @@ DAY = "document.querySelector('header button')?.textContent"
 RIBBONS = "document.querySelector('dialog header p')?.textContent"
 ARROWS = "[...document.querySelectorAll('.gift')].map(it => it.dataset.stops).sort().join(' ')"
 
+# What a build that used plain local storage has left: a ribbon, and an arrow on August 2.
+EARLIER_SAVE = json.dumps({
+    "entries": [[1, {"fewest_left_out": 0}], [2, {"arrows": [{"stops": [0, 2]}]}]],
+    "latest_day": 2,
+})
+
+# Keeps the page from hearing that a database has opened, as if the disk were slow, until `resume()`.
+SLOW_DISK = """{
+  const open = IDBFactory.prototype.open, resumed = new Promise(done => window.resume = done)
+  IDBFactory.prototype.open = function (...args) {
+    const request = open.apply(this, args)
+    request.addEventListener('success', event => {
+      event.stopImmediatePropagation()
+      resumed.then(() => setTimeout(() => request.dispatchEvent(new Event('success'))))
+    }, { once: true })
+    return request
+  }
+}"""
+
 
 class Site(http.server.SimpleHTTPRequestHandler):
     def __init__(self, *args):
@@ -57,10 +76,18 @@ class Tab:
         self.call("Page.navigate", url=os.environ["URL"] + address)
         self.expect("document.querySelectorAll('#board').length", 1)
 
+    def quit(self):
+        """Closes the browser properly, so that it writes everything to disk."""
+        self.call("Browser.close")
+        self.browser.wait(30)
+
+    def press(self, key):
+        self.call("Input.dispatchKeyEvent", type="keyDown", key=key)
+        self.call("Input.dispatchKeyEvent", type="keyUp", key=key)
+
     def type(self, initials):
         for key in initials.replace(" ", ""):
-            self.call("Input.dispatchKeyEvent", type="keyDown", key=key)
-            self.call("Input.dispatchKeyEvent", type="keyUp", key=key)
+            self.press(key)
 
     def click(self, label):
         buttons = "[...document.querySelectorAll('button')]"
@@ -101,12 +128,78 @@ def a_win_outlasts_a_crash(profile):
             tab.expect(RIBBONS, "1 of 31 ribbons")
 
 
+def every_kind_of_move_outlasts_a_crash(profile):
+    def draw_on_the_third(tab):
+        tab.click("August 2")
+        tab.click("August 3, not sent yet")
+        tab.type("ab")
+
+    # Each move, and the day and arrows that it leaves.
+    moves = [
+        (lambda tab: tab.click("Clear"), "August 2", ""),
+        (lambda tab: tab.type("be ef"), "August 2", "1-6-4 4-5"),
+        (lambda tab: (tab.type("b"), tab.press("Delete")), "August 2", "4-5"),
+        (lambda tab: (tab.type("fd db"), tab.click("Undo")), "August 2", "4-5 5-3"),
+        (lambda tab: (tab.click("Clear"), tab.click("Undo"), tab.click("Redo")), "August 2", ""),
+        (draw_on_the_third, "August 3", "0-1"),
+    ]
+
+    with killed_afterward(profile) as tab:
+        tab.visit("/")
+        tab.run(f"localStorage.diary = {EARLIER_SAVE!r}")
+        tab.quit()
+
+    day, arrows = "August 2", "0-2"
+    for move, *afterward in moves:
+        with killed_afterward(profile) as tab:
+            tab.visit("/")
+            tab.expect(DAY, day)
+            tab.expect(ARROWS, arrows)
+            move(tab)
+            day, arrows = afterward
+            tab.expect(ARROWS, arrows)
+            time.sleep(2)
+
+    with killed_afterward(profile) as tab:
+        tab.visit("/")
+        tab.expect(DAY, day)
+        tab.expect(ARROWS, arrows)
+        tab.click(day)
+        tab.expect(RIBBONS, "1 of 31 ribbons")
+
+
+def nothing_writes_over_a_save_that_is_slow_to_come_back(profile):
+    with killed_afterward(profile) as tab:
+        tab.visit("/?day=1")
+        tab.type("ae ec ca bf fd db s")
+        time.sleep(2)
+
+    with killed_afterward(profile) as tab:
+        tab.call("Page.enable")
+        tab.call("Page.addScriptToEvaluateOnNewDocument", source=SLOW_DISK)
+        for _ in range(2):
+            tab.visit("/?day=2")
+            tab.type("ac s")
+            tab.click("August 2")
+            tab.click("August 3, not sent yet")
+
+        tab.visit("/?day=1")
+        tab.run("resume()")
+        tab.expect(ARROWS, "0-6-4 1-6-5 2-0 3-1 4-2 5-3")
+        tab.click("August 1")
+        tab.expect(RIBBONS, "1 of 31 ribbons")
+
+
 if not CHROMIUM:
     pathlib.Path(os.environ["SKIP_FILE"]).write_text("Chromium wasn't found.")
     sys.exit()
 
 server = http.server.ThreadingHTTPServer(("127.0.0.1", int(os.environ["PORT"])), Site)
 threading.Thread(target=server.serve_forever, daemon=True).start()
-for test in [a_win_outlasts_a_crash]:
+for test in [
+    a_win_outlasts_a_crash,
+    every_kind_of_move_outlasts_a_crash,
+    nothing_writes_over_a_save_that_is_slow_to_come_back,
+]:
     with tempfile.TemporaryDirectory(ignore_cleanup_errors=True) as folder:
         test(folder)

@@ -65,8 +65,18 @@ fn Model.left_out(self) -> List<Int> {
   List.filled_by(house_count, i => Int(i)).filter(house => not @is_in_loop(house))
 }
 
-fn draw(route: Route, tab: BrowserTab, edit model: Model) {
-  for stop in route.arrow.stops { tab.press_in(css("#spot-{stop}"), "enter") }
+// With no crossing chosen, it's the route that pushes the fewest arrows aside, and then the
+// shortest.
+fn Model.route_taken(self, chosen: Route) -> Route {
+  if chosen.arrow.stops.size > 2 { return chosen }
+  others = @plan.filter(it => it.from != chosen.from and it.to != chosen.to)
+  ways = @all_routes.filter(it => it.from == chosen.from and it.to == chosen.to)
+  ways.sorted_by(way => (others.count(it => not it.can_go_with(way)), way.arrow.stops.size))[0]
+}
+
+fn draw(chosen: Route, tab: BrowserTab, edit model: Model) {
+  for stop in chosen.arrow.stops { tab.press_in(css("#spot-{stop}"), "enter") }
+  route = model.route_taken(chosen)
   model.change_to(model.plan.filter(other => other.can_go_with(route)) + [route])
 }
 

@@ -5,17 +5,16 @@ It's August, and every house has too much of one vegetable and a short wish list
 There's a neighborhood for each day of the month, growing from 6 houses to 16.
 
     stet run --watch    # Serves the page at http://127.0.0.1:8080.
-    stet test           # Some of the tests need Chromium.
+    stet test --scripts # Some of the tests need Chromium, and the script needs Python too.
     stet prove
 
 It's written in Stet, whose pages are experimental. It has been tried only in Chromium, and not with a screen reader.
 
 ## Open questions for the owner
 
-1. **Should saves outlast a crash?** A browser that's killed can lose its last minute of arrows and ribbons. The storage area `:unsent` would keep them, but existing saves would have to be moved, and an older build wouldn't see later progress.
-2. **Should a damaged save be salvaged?** If any of it can't be read, the month starts over without a word, and the old text is kept under `diary.unread`. The page writes no such save itself. It could say so, or keep the days that can be read.
-3. **Should each day have a save of its own?** If two tabs save within a few milliseconds, one change is lost, even on different days. A tab saves only when the player acts in it, so it took a script to do this. Separate saves would need a new format.
-4. **Should it be playable with a screen reader?** Houses, crossings and remarks have words, but the arrows on the map and a hint's route don't.
+1. **Should a damaged save be salvaged?** If any of it can't be read, the month starts over without a word, and the old text is kept under `diary.unread`. The page writes no such save itself. It could say so, or keep the days that can be read.
+2. **Should each day have a save of its own?** If two tabs save within a few milliseconds, one change is lost, even on different days. A tab saves only when the player acts in it, so it took a script to do this. Separate saves would need a new format.
+3. **Should it be playable with a screen reader?** Houses, crossings and remarks have words, but the arrows on the map and a hint's route don't.
 
 ## How to play
 
@@ -25,7 +24,14 @@ It's written in Stet, whose pages are experimental. It has been tried only in Ch
 - **Hint** shows an arrow to draw next, or one of yours that's in the way.
 - **Send the baskets** whenever you like. Leaving nobody out wins that day's ribbon.
 
-The browser remembers each day's arrows and best outcome. A day's address, such as `?day=12`, gives everyone the same puzzle.
+A day's address, such as `?day=12`, gives everyone the same puzzle.
+
+## What's saved
+
+The browser remembers each day's arrows and best outcome, and the last day opened.
+
+- **A crash** loses nothing that was drawn, erased or won two seconds or more before it. That may take a moment to appear, and an address with no day then goes on to the last day opened. Opening the page saves nothing.
+- **An earlier build's save** carries over by itself. Once this build has saved, only its best outcomes still count, so its arrows never come back, and a ribbon that's won in an old tab is kept. An earlier build doesn't see later progress.
 
 ## The rules, and how they're kept
 
@@ -42,6 +48,7 @@ These are proved, for every neighborhood, plan and diary. What it means to keep 
 | The gifts that trade are exactly those in closed loops where every receiver wants what arrives. None is counted twice. | rules/trade.stet | The tally and the baskets that are shown |
 | The households left out are exactly those that receive nothing. None is counted twice, and nobody who gives a basket is among them. | rules/trade.stet | The zucchini that are shown |
 | Recording an outcome keeps the day's best and changes nothing else. Recording a day's arrows keeps them, and changes no outcome and no other day's arrows. So neither takes a ribbon away. | diary.stet | That the page records the right things, starting from the newest save |
+| Adding an earlier save's outcomes gives just the ribbons that either save has, and changes no arrow or the last day opened. | diary.stet | Outcomes short of a ribbon, and which save's arrows the page uses |
 | The count of ribbons is at most 31, and is 31 just when every day has one. | diary.stet | That a smaller count is right |
 | The next day to win is the next one without a ribbon, going round the end of the month. | diary.stet | The button that leads there |
 | A hint never suggests an unwanted gift, or one that would replace an arrow if it's drawn by the hint's route, and only asks for an arrow to be erased if it's there. | hints.stet | That there's a hint, that it keeps to the paths, that it helps, and that its reason is true |
@@ -59,6 +66,8 @@ Everything in the table's last column is only tested, and so are these. The refe
 - On each day, the solution's arrows can be tapped all along their lines, and a move's remark names every house that it leaves with no arrow. On the first, a touch that isn't finished changes nothing.
 - On the first two days, random sessions of drawing, erasing, undoing, sending, reloading and changing the day show the same arrows, tally, zucchini and calendar as a plain model.
 - Two tabs keep each other's arrows and ribbons, even if one has missed the other's save, unless both save at the same instant.
+- Each kind of move is still there after Chromium is killed two seconds later, even if the page is played and reloaded before it has come back (test/crash.py).
+- An earlier build's save carries over whole, whichever move comes first.
 - The buttons fit screens from 320 pixels wide upright, and from 568 on their side.
 
 ## The code
@@ -70,7 +79,7 @@ It's all in site/src. Tests and styles are beside the files that they're for.
 | rules/ | Towns, arrows, plans, strokes, trading and the solver |
 | puzzles/ | The generator. Shared addresses and saved arrows depend on it, so a test fails if any day's puzzle changes |
 | chart, point, hints, remarks, diary | Geometry, advice, words and what's saved, as plain functions |
-| game, gestures, commands, days | The page's state |
+| game, gestures, commands, days, save | The page's state |
 | app, views/ | The markup and the drawings |
 
 Of Stet's ready-made parts, it uses the look, icons, dialog, shortcuts and extra/undo. It leaves out extra/zoomable, since a drag on the map draws and the whole map is always in view; toasts, since each move's remark has a fixed place that doesn't cover the map; and tooltips, since the toolbar shows its labels except on small screens, which seldom have a pointer to hover with.

@@ -73,7 +73,7 @@ class Tab:
             time.sleep(0.05)
 
     def visit(self, address):
-        self.call("Page.navigate", url=os.environ["URL"] + address)
+        self.call("Page.navigate", url=f"http://127.0.0.1:{server.server_port}{address}")
         self.expect("document.querySelectorAll('#board').length", 1)
 
     def quit(self):
@@ -108,7 +108,8 @@ def killed_afterward(profile):
         try:
             yield Tab(browser)
         finally:
-            os.killpg(browser.pid, signal.SIGKILL)
+            if browser.poll() is None:
+                os.killpg(browser.pid, signal.SIGKILL)
 
 
 def a_win_outlasts_a_crash(profile):
@@ -194,7 +195,7 @@ if not CHROMIUM:
     pathlib.Path(os.environ["SKIP_FILE"]).write_text("Chromium wasn't found.")
     sys.exit()
 
-server = http.server.ThreadingHTTPServer(("127.0.0.1", int(os.environ["PORT"])), Site)
+server = http.server.ThreadingHTTPServer(("127.0.0.1", 0), Site)
 threading.Thread(target=server.serve_forever, daemon=True).start()
 for test in [
     a_win_outlasts_a_crash,

@@ -2,6 +2,7 @@
 import router
 import ./game
 import ./puzzles/august { Day }
+import ./save
 
 live requested = router.query("day")
 
@@ -14,6 +15,10 @@ pub fn in_address() -> Day? { Day.of(try router.query("day")?.to_int()) }
 task follow_address {
   restart on @requested
 
-  day = in_address() else return router.replace("?day={game.day}")
+  day = in_address() else {
+    await save.wait_for_recovery()
+    return router.replace("?day={save.progress.latest_day}")
+  }
+
   if day != game.day { game.open(day) }
 }

@@ -75,7 +75,7 @@ test "two tabs on the same day share one plan" {
 
 test "a ribbon that another tab has just won survives a move or a worse outcome here" {
   tab = open_tab("/")
-  tab.store(:local, "diary", `{"entries":[[1,{"fewest_left_out":0}]]}`, is_heard: false)
+  tab.store(:unsent, "diary", `{"entries":[[1,{"fewest_left_out":0}]]}`, is_heard: false)
   type_initials(tab, each("ae", "s"))
   tab.reload()
   tab.click("August 1")
@@ -84,7 +84,7 @@ test "a ribbon that another tab has just won survives a move or a worse outcome 
 
 test "an arrow that another tab has just saved survives a move here" {
   tab = open_tab("/")
-  tab.store(:local, "diary", `{"entries":[[1,{"arrows":[{"stops":[0,6,4]}]}]]}`, is_heard: false)
+  tab.store(:unsent, "diary", `{"entries":[[1,{"arrows":[{"stops":[0,6,4]}]}]]}`, is_heard: false)
   type_initials(tab, "bf")
   expect drawn(tab) == "0-6-4 1-6-5"
   tab.reload()

@@ -58,6 +58,30 @@ pub fn Diary.note_outcome(edit self, day: Day, left_out: Size) {
   entry.fewest_left_out = min(left_out, entry.fewest_left_out else left_out)
 }
 
+// A copy that has the better of the two diaries' outcomes for each day.
+pub fn Diary.with_outcomes_of(self, other: Diary) -> Diary {
+  claim every day in 1..=31 {
+    (result.entry(day).fewest_left_out == 0)
+      == (@entry(day).fewest_left_out == 0 or other.entry(day).fewest_left_out == 0)
+  }
+
+  // Nothing else of the other's comes with them.
+  claim every day in 1..=31 { result.entry(day).arrows == @entry(day).arrows }
+  claim result.latest_day == @latest_day
+
+  var diary = copy self
+  for day in 1..=last_day {
+    invariant every it in 1..=31 {
+      (diary.entry(it).fewest_left_out == 0)
+        == (@entry(it).fewest_left_out == 0 or (it < day and other.entry(it).fewest_left_out == 0))
+    }
+
+    if other.entry(day).fewest_left_out is some(left_out) { diary.note_outcome(day, left_out) }
+  }
+
+  diary
+}
+
 pub fn Diary.ribbon_count(self) -> Int {
   // The calendar calls the month won when this is 31.
   claim 0 <= result <= 31

@@ -1,8 +1,6 @@
 // The state of the game, and everything that changes it.
-import storage
 import extra/undo as steps
 import ./days
-import ./diary { Diary }
 import ./gestures
 import ./hints { Hint, hint_for }
 import ./puzzles/august { Day, puzzle_for }
@@ -11,12 +9,11 @@ import ./rules/arrow { Arrow }
 import ./rules/plan { Plan }
 import ./rules/town { Spot }
 import ./rules/trade { left_out, trades }
+import ./save
 
 pub type Phase = planning | delivering | delivered
 
-live saved = storage.slot("diary", Diary {}, on.outside_change: follow_other_tab())
-
-pub var day: Day = days.in_address() else @saved.value.latest_day
+pub var day: Day = days.in_address() else save.progress.latest_day
 pub var puzzle = puzzle_for(@day)
 pub var plan = saved_plan()
 pub var history = steps.History<Plan>.new()
@@ -27,15 +24,17 @@ pub var phase = Phase.planning
 // How far the baskets have gone, from 0 to 1.
 pub var journey = 0.0
 
-pub live progress = @saved.value
 pub live town = @plan.town
 pub live is_planning = @phase == :planning
 pub live is_won = @phase == :delivered and left_out(@plan).is_empty()
 
 // Saved arrows are drawn afresh, so they're held to the same rules as new ones.
-fn saved_plan() -> Plan { @puzzle.blank_plan().adding(@saved.value.entry(@day).arrows) }
+fn saved_plan() -> Plan {
+  @puzzle.blank_plan().adding(save.progress.entry(@day).arrows)
+}
 
-fn follow_other_tab() {
+// The save may have been changed by another tab, or have come back after a crash.
+pub fn follow_save() {
   if saved_plan() != @plan { load_plan() }
 }
 
@@ -46,7 +45,7 @@ fn load_plan() {
 }
 
 pub fn open(chosen: Day) {
-  @saved.change(it => it.latest_day = chosen)
+  save.note_day(chosen)
   @day = chosen
   @puzzle = puzzle_for(chosen)
   load_plan()
@@ -55,10 +54,9 @@ pub fn open(chosen: Day) {
 // Nothing else saves arrows. A save replaces all of the day's, so this first takes in any that the
 // tab hasn't heard of. `move` returns what to say, or none if there was nothing to do.
 fn make_move(move: fn() -> Text?) {
-  @saved.read_again()
+  save.read_again()
   news = move() else return
-  (today, arrows) = (@day, copy @plan.arrows)
-  @saved.change(it => it.note_arrows(today, arrows))
+  save.note_arrows(@day, @plan.arrows)
   enter(:planning, news)
 }
 
@@ -108,15 +106,14 @@ pub fn show_hint() {
 
 pub fn send() {
   if not @is_planning { return }
-  @saved.read_again()
-  (today, unlucky) = (@day, left_out(@plan).size)
-  @saved.change(it => it.note_outcome(today, unlucky))
+  save.read_again()
+  save.note_outcome(@day, left_out(@plan).size)
   @journey = 0.0
   enter(:delivering, remarks.on_send(@plan))
 }
 
 pub fn replan() {
-  @saved.read_again()
+  save.read_again()
   enter(:planning, "Tap an arrow to erase it, or draw another over it.")
 }
 

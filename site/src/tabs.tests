@@ -26,7 +26,7 @@ fn stale_tab(next: Move) -> BrowserTab {
   if next == :choose_day { tab.visit("/?day=2") }
   if next == :replan { play(:send, tab) }
   arrows = `[{"stops":[0,6,4]},{"stops":[4,2]},{"stops":[2,0]}]`
-  tab.store(:local, "diary", `{"entries":[[1,{"arrows":` + arrows + "}]]}", is_heard: false)
+  tab.store(:unsent, "diary", `{"entries":[[1,{"arrows":` + arrows + "}]]}", is_heard: false)
   tab
 }
 

@@ -3,6 +3,7 @@ import widgets/dialog
 import ../days
 import ../game
 import ../puzzles/august { Day, last_day, recipe_for }
+import ../save
 import ./prize { Ribbon }
 import ./produce { Zucchini }
 
@@ -10,7 +11,7 @@ pub view Calendar(on.close) {
   <dialog.Dialog class="calendar" aria-label="August" on.close={on.close()}>
     <header>
       <h2>"August"</h2>
-      <p>"{game.progress.ribbon_count()} of {last_day} ribbons"</p>
+      <p>"{save.progress.ribbon_count()} of {last_day} ribbons"</p>
       <button on.click={on.close()}>"Close"</button>
     </header>
     <div class="month">
@@ -24,7 +25,7 @@ pub view Calendar(on.close) {
         />
       }
     </div>
-    if game.progress.ribbon_count() == last_day {
+    if save.progress.ribbon_count() == last_day {
       <p>"A whole August, and not one zucchini. Come September, it'll be apples."</p>
     } else {
       <p>"Pick any day. The neighborhoods grow as the month goes on."</p>
@@ -33,7 +34,7 @@ pub view Calendar(on.close) {
 }
 
 view DayButton(day: Day, on.choose) {
-  left_out = game.progress.entry(day).fewest_left_out
+  left_out = save.progress.entry(day).fewest_left_out
   outcome = match left_out {
     none => "not sent yet"
     some(0) => "ribbon won"

@@ -4,6 +4,7 @@ import ../days
 import ../game
 import ../gestures
 import ../rules/trade { left_out, trades }
+import ../save
 
 pub view Toolbar() {
   <footer>
@@ -48,7 +49,7 @@ view PlanningButtons() {
 }
 
 view OutcomeButtons() {
-  if game.is_won and game.progress.next_to_win(game.day) is some(next) {
+  if game.is_won and save.progress.next_to_win(game.day) is some(next) {
     <button class="ghost" on.click={game.replan()}>"Back to the plan"</button>
     <button class="primary" autofocus on.click={days.go_to(next)}>"On to August {next}"</button>
   } else {

@@ -1,0 +1,70 @@
+// What a crash leaves is tested in test/crash.py.
+import test_tabs { BrowserTab, TabStorageArea, css, open_tab }
+import ./player { drawn, type_initials }
+
+with test_tabs
+
+// It has a ribbon for August 1, and Ada's arrow to Cy on August 2.
+const sound_save = `{"entries":[[1,{"arrows":[],"fewest_left_out":0}],[2,{"arrows":[{"stops":[0,2]}]}]],"latest_day":2}`
+
+fn open_with(area: TabStorageArea, text: Str?) -> BrowserTab {
+  tab = open_tab("/")
+  tab.store(area, "diary", text, is_heard: false)
+  tab.visit("/")
+  tab
+}
+
+fn ribbons(tab: BrowserTab) -> Text {
+  tab.click(css("h1 + button"))
+  words = tab.texts(css("dialog header p")).join("")
+  tab.click("Close")
+  words
+}
+
+fn open_day(tab: BrowserTab, day: Int) {
+  tab.click(css("h1 + button"))
+  tab.click(css(".day:nth-child({day})"))
+}
+
+test "an earlier build's save carries over, and doesn't come back over later play" {
+  tab = open_with(:local, sound_save)
+  expect tab.address() == "/?day=2" and drawn(tab) == "0-2" and ribbons(tab) == "1 of 31 ribbons"
+  tab.click("Clear")
+  tab.reload()
+  expect drawn(tab) == "" and ribbons(tab) == "1 of 31 ribbons"
+  open_day(tab, 3)
+  tab.visit("/")
+  expect tab.address() == "/?day=3"
+}
+
+test "whatever is saved first takes all of an earlier build's save with it" {
+  tab = open_with(:local, sound_save)
+  (keys, arrows) = each(("ef", "0-2 4-5"), ("s", "0-2"), ("", "0-2"))
+  if keys == "" { open_day(tab, 3) } else { type_initials(tab, keys) }
+  tab.store(:local, "diary", none)
+  tab.visit("/?day=2")
+  expect drawn(tab) == arrows and ribbons(tab) == "1 of 31 ribbons"
+}
+
+test "the first move starts from the newest save of an earlier build's tab" {
+  tab = open_with(:local, `{"latest_day":2}`)
+  is_heard = each(true, false)
+  tab.store(:local, "diary", sound_save, is_heard: is_heard)
+  expect drawn(tab) == if is_heard { "0-2" } else { "" }
+  type_initials(tab, "ef")
+  tab.reload()
+  expect drawn(tab) == "0-2 4-5" and ribbons(tab) == "1 of 31 ribbons"
+}
+
+test "after later play, an earlier build's tab adds its ribbons but not its arrows" {
+  tab = open_with(:unsent, `{"entries":[[1,{"fewest_left_out":3}],[3,{"fewest_left_out":0}]]}`)
+  tab.store(:local, "diary", sound_save)
+  tab.visit("/?day=2")
+  expect drawn(tab) == "" and ribbons(tab) == "2 of 31 ribbons"
+}
+
+test "opening the page saves nothing" {
+  tab = open_with(:local, each(some(sound_save), none))
+  tab.visit("/?day=5")
+  expect tab.stored_keys(:unsent).is_empty()
+}

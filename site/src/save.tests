@@ -68,3 +68,32 @@ test "opening the page saves nothing" {
   tab.visit("/?day=5")
   expect tab.stored_keys(:unsent).is_empty()
 }
+
+const message = "Some of your saved progress couldn't be read."
+
+// August 2's first arrow has only one stop, and there's no day 40.
+const damaged_save = `{"entries":[[1,{"arrows":[],"fewest_left_out":0}],[2,{"arrows":[{"stops":[0]},{"stops":[0,2]}],"fewest_left_out":0}]],"latest_day":40}`
+
+const cut_save = `{"entries":[[1,`
+
+test "a damaged save keeps its sound parts, and the page says so until the next move" {
+  tab = open_with(each(TabStorageArea.local, :unsent), damaged_save)
+  expect tab.address() == "/?day=1"
+    and ribbons(tab) == "2 of 31 ribbons"
+    and tab.is_visible(message)
+  open_day(tab, 2)
+  expect drawn(tab) == "0-2"
+
+  type_initials(tab, "ef")
+  tab.reload()
+  expect drawn(tab) == "0-2 4-5" and ribbons(tab) == "2 of 31 ribbons"
+  expect not tab.is_visible(message)
+}
+
+test "a save that's cut short starts the month afresh, and the page says so" {
+  tab = open_with(each(TabStorageArea.local, :unsent), cut_save)
+  expect tab.is_visible(message) and ribbons(tab) == "0 of 31 ribbons"
+  type_initials(tab, "ae")
+  tab.reload()
+  expect drawn(tab) == "0-6-4" and not tab.is_visible(message)
+}

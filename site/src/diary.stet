@@ -5,7 +5,9 @@ import ./rules/arrow { Arrow }
 
 // `fewest_left_out` is none until the day's baskets have been sent.
 pub data Entry { arrows: List<Arrow> = [], fewest_left_out: Size? = none }
-pub data Diary { entries: Map<Int, Entry> = Map(), latest_day: Day = 1 }
+
+// `is_salvaged` is true from when some of a save can't be read until the player's next move.
+pub data Diary { entries: Map<Int, Entry> = Map(), latest_day: Day = 1, is_salvaged: Bool = false }
 
 Entry is Json
 Diary is Json

@@ -5,13 +5,22 @@ import ./diary { Diary }
 import ./game
 import ./puzzles/august { Day }
 import ./rules/arrow { Arrow }
+import ./salvage { diary_in }
+
+fn from_text(text: Str) -> Diary? { diary_in(text) }
 
 // Earlier builds saved here. It stands in until this one has saved, and is never changed.
-live earlier = storage.slot("diary", Diary {}, on.outside_change: game.follow_save())
+live earlier =
+  storage.slot("diary", Diary {}, from_text: from_text, on.outside_change: game.follow_save())
 
 // This area outlasts a crash.
-live current =
-  storage.slot("diary", @earlier.value, area: :unsent, on.outside_change: game.follow_save())
+live current = storage.slot(
+  "diary",
+  @earlier.value,
+  area: :unsent,
+  from_text: from_text,
+  on.outside_change: game.follow_save(),
+)
 
 // An earlier build's tab may still be open, and win a ribbon.
 pub live progress = @current.value.with_outcomes_of(@earlier.value)

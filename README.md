@@ -12,9 +12,8 @@ It's written in Stet, whose pages are experimental. It has been tried only in Ch
 
 ## Open questions for the owner
 
-1. **Should a damaged save be salvaged?** If any of it can't be read, the month starts over without a word, and the old text is kept under `diary.unread`. The page writes no such save itself. It could say so, or keep the days that can be read.
-2. **Should each day have a save of its own?** If two tabs save within a few milliseconds, one change is lost, even on different days. A tab saves only when the player acts in it, so it took a script to do this. Separate saves would need a new format.
-3. **Should it be playable with a screen reader?** Houses, crossings and remarks have words, but the arrows on the map and a hint's route don't.
+1. **Should each day have a save of its own?** If two tabs save within a few milliseconds, one change is lost, even on different days. A tab saves only when the player acts in it, so it took a script to do this. Separate saves would need a new format.
+2. **Should it be playable with a screen reader?** Houses, crossings and remarks have words, but the arrows on the map and a hint's route don't.
 
 ## How to play
 
@@ -32,6 +31,8 @@ The browser remembers each day's arrows and best outcome, and the last day opene
 
 - **A crash** loses nothing that was drawn, erased or won two seconds or more before it. That may take a moment to appear, and an address with no day then goes on to the last day opened. Opening the page saves nothing.
 - **An earlier build's save** carries over by itself. Once this build has saved, only its best outcomes still count, so its arrows never come back, and a ribbon that's won in an old tab is kept. An earlier build doesn't see later progress.
+- **In a damaged save,** each best outcome, each arrow and the last day opened is kept or dropped on its own. If the text as a whole can't be read, the month starts afresh, apart from any outcomes in an earlier build's save. Before it saves, the page copies the damaged text to the key `diary.unread`, in the storage area where it was found.
+- **"Some of your saved progress couldn't be read"** shows above the map until the next move, on later visits too. A move is to draw, erase, clear, undo, redo or send, and not to open a day or ask for a hint. An arrow that can be read, but breaks the map's rules, is left off without that message.
 
 ## The rules, and how they're kept
 
@@ -49,6 +50,7 @@ These are proved, for every neighborhood, plan and diary. What it means to keep 
 | The households left out are exactly those that receive nothing. None is counted twice, and nobody who gives a basket is among them. | rules/trade.stet | The zucchini that are shown |
 | Recording an outcome keeps the day's best and changes nothing else. Recording a day's arrows keeps them, and changes no outcome and no other day's arrows. So neither takes a ribbon away. | diary.stet | That the page records the right things, starting from the newest save |
 | Adding an earlier save's outcomes gives just the ribbons that either save has, and changes no arrow or the last day opened. | diary.stet | Outcomes short of a ribbon, and which save's arrows the page uses |
+| A sound save is read whole, and any other is marked as damaged. A damaged save's entries give just the ribbons that can be read in them. | salvage.stet | Finding the entries in the text, the other parts that are kept, the message and the copy |
 | The count of ribbons is at most 31, and is 31 just when every day has one. | diary.stet | That a smaller count is right |
 | The next day to win is the next one without a ribbon, going round the end of the month. | diary.stet | The button that leads there |
 | A hint never suggests an unwanted gift, or one that would replace an arrow if it's drawn by the hint's route, and only asks for an arrow to be erased if it's there. | hints.stet | That there's a hint, that it keeps to the paths, that it helps, and that its reason is true |
@@ -78,8 +80,8 @@ It's all in site/src. Tests and styles are beside the files that they're for.
 |-|-|
 | rules/ | Towns, arrows, plans, strokes, trading and the solver |
 | puzzles/ | The generator. Shared addresses and saved arrows depend on it, so a test fails if any day's puzzle changes |
-| chart, point, hints, remarks, diary | Geometry, advice, words and what's saved, as plain functions |
+| chart, point, hints, remarks, diary, salvage | Geometry, advice, words and what's saved, as plain functions |
 | game, gestures, commands, days, save | The page's state |
 | app, views/ | The markup and the drawings |
 
-Of Stet's ready-made parts, it uses the look, icons, dialog, shortcuts and extra/undo. It leaves out extra/zoomable, since a drag on the map draws and the whole map is always in view; toasts, since each move's remark has a fixed place that doesn't cover the map; and tooltips, since the toolbar shows its labels except on small screens, which seldom have a pointer to hover with.
+Of Stet's ready-made parts, it uses the look, icons, dialog, shortcuts and extra/undo. It leaves out extra/zoomable, since a drag on the map draws and the whole map is always in view; toasts, since each move's remark and the message about a damaged save have fixed places that don't cover the map; and tooltips, since the toolbar shows its labels except on small screens, which seldom have a pointer to hover with.

@@ -14,6 +14,15 @@ header {
   border-bottom: 2px solid var(--ink);
 }
 
+.damage {
+  margin: 0;
+  padding: 0.3rem 0.6rem;
+  border-bottom: 2px solid var(--ink);
+  background: #f9dd8c;
+  font-size: 0.85rem;
+  text-align: center;
+}
+
 .logo { flex: none; width: 2.75rem; }
 h1 { flex: 1; margin: 0; font-size: 1.55rem; font-weight: 700; line-height: 1.05; color: #245c2e; }
 main { position: relative; overflow: clip; background: #a9cf7a; }

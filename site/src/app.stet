@@ -2,6 +2,7 @@
 import icons { Icon }
 import ./commands
 import ./game
+import ./save
 import ./views/board { Board }
 import ./views/calendar { Calendar }
 import ./views/help { Help, Notice }
@@ -15,7 +16,12 @@ var popup: Popup? = none
 
 view Page() {
   <div class="page light" on.keydown={commands.press(event)}>
-    <Header/>
+    <div>
+      <Header/>
+      if save.progress.is_salvaged {
+        <p class="damage" role="alert">"Some of your saved progress couldn't be read."</p>
+      }
+    </div>
     <main class.first-day={game.day == 1}>
       <Board/>
       if game.day == 1 and game.is_planning { <Notice/> }

@@ -1,5 +1,7 @@
 // Keeps the diary in the browser. Nothing is written until the player acts, since what a crash has
 // taken comes back only a moment after the page opens.
+import json
+import page
 import storage
 import ./diary { Diary }
 import ./game
@@ -34,10 +36,30 @@ pub fn read_again() {
 // Waits until what a crash took has been put back, which Storage does before it looks for a file.
 pub fn wait_for_recovery() { _ = await Storage.get_file("diary") }
 
-pub fn note_day(day: Day) { @current.change(it => it.latest_day = day) }
+pub fn note_day(day: Day) { change(it => it.latest_day = day) }
 
-pub fn note_arrows(day: Day, arrows: [Arrow]) { @current.change(it => it.note_arrows(day, arrows)) }
+pub fn note_arrows(day: Day, arrows: [Arrow]) {
+  change(it => {
+    it.note_arrows(day, arrows)
+    it.is_salvaged = false
+  })
+}
 
 pub fn note_outcome(day: Day, left_out: Size) {
-  @current.change(it => it.note_outcome(day, left_out))
+  change(it => {
+    it.note_outcome(day, left_out)
+    it.is_salvaged = false
+  })
+}
+
+fn change(make_change: pure fn(edit Diary)) {
+  keep_if_damaged(:local)
+  keep_if_damaged(:unsent)
+  @current.change(make_change)
+}
+
+// A slot does this by itself only for a text that it can make nothing of.
+fn keep_if_damaged(area: page.StorageArea) {
+  text = Storage.get(area, "diary") else return
+  if json.try_decode<Diary>(text) is none { _ = Storage.set(area, "diary.unread", text) }
 }

@@ -97,3 +97,39 @@ test "a save that's cut short starts the month afresh, and the page says so" {
   tab.reload()
   expect drawn(tab) == "0-6-4" and not tab.is_visible(message)
 }
+
+test "the message outlasts looking around, and any move ends it for good" {
+  tab = open_with(each(TabStorageArea.local, :unsent), damaged_save)
+  open_day(tab, 2)
+  tab.reload()
+  type_initials(tab, "? a")
+  expect tab.is_visible(message)
+
+  move = each("b", "delete", "s", "Clear")
+  if move == "Clear" { tab.click(move) } else { tab.press(move) }
+  expect not tab.is_visible(message)
+  tab.reload()
+  expect not tab.is_visible(message) and ribbons(tab) == "2 of 31 ribbons"
+}
+
+test "a copy of the damaged text is kept through later play" {
+  (area, text) = (each(TabStorageArea.local, :unsent), each(damaged_save, cut_save))
+  tab = open_with(area, text)
+  if each(true, false) { open_day(tab, 2) }
+  type_initials(tab, "ef")
+  tab.reload()
+  type_initials(tab, "fd s")
+  expect tab.stored(area, "diary.unread") == text
+}
+
+test "a sound save, or none, gets no message" {
+  tab = open_with(each(TabStorageArea.local, :unsent), each(some(sound_save), none))
+  expect not tab.is_visible(message)
+}
+
+test "a save that's cut short brings back no arrow of an earlier build's, but keeps its ribbon" {
+  tab = open_with(:local, sound_save)
+  tab.store(:unsent, "diary", cut_save)
+  tab.visit("/?day=2")
+  expect tab.is_visible(message) and drawn(tab) == "" and ribbons(tab) == "1 of 31 ribbons"
+}

@@ -1,4 +1,4 @@
-import test_tabs { BrowserTab, css, open_tab, wait }
+import test_tabs { BrowserTab, css, open_blank_tab, open_tab, wait }
 import ./player { drag, drawn, type_initials }
 import ./puzzles/august { puzzle_for }
 
@@ -71,4 +71,29 @@ test "the last day can be won by dragging on an upright screen" {
   tab.click("Send the baskets")
   wait(5s)
   expect tab.count(css(".heart")) == 16 and tab.is_visible("On to August 1")
+}
+
+// A touch screen has larger buttons and text than a narrow window does.
+fn open_phone(day: Int, width: Int) -> BrowserTab {
+  tab = open_blank_tab()
+  tab.add_touch_screen()
+  tab.resize(width, 800)
+  tab.visit("/?day={day}")
+  tab
+}
+
+// On a phone, a line of the title is from 14 to 17 pixels high.
+fn has_short_title(tab: BrowserTab) -> Bool { tab.bounding_box(css("h1")).height <= 34.0 }
+
+fn is_close_in_top_row(tab: BrowserTab) -> Bool {
+  (heading, close) = (tab.bounding_box(css("dialog h2")), tab.bounding_box("Close"))
+  heading.y < close.y + close.height / 2.0 < heading.y + heading.height
+}
+
+test "on a phone, the title takes two lines at most" { expect has_short_title(open_phone(28, 390)) }
+
+test "on a phone, Close is in the calendar's top row" {
+  tab = open_phone(1, 390)
+  tab.click("August 1")
+  expect is_close_in_top_row(tab)
 }

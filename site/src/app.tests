@@ -97,3 +97,22 @@ test "on a phone, Close is in the calendar's top row" {
   tab.click("August 1")
   expect is_close_in_top_row(tab)
 }
+
+test "the top rows fit phones, with or without touch, and with their longest words" {
+  set_time_limit(120s)
+  tab = open_blank_tab()
+  if each(true, false) { tab.add_touch_screen() }
+  won = List.filled_by(31, i => "[{i + 1}," + `{"fewest_left_out":0}]`).join(",")
+  tab.store(:local, "diary", `{"entries":[` + won + `]}`)
+  tab.visit("/?day=28")
+  for width in [375, 390, 412, 416, 430] {
+    tab.resize(width, 800)
+    expect has_short_title(tab)
+    for popup in ["August 28", "How to play"] {
+      tab.click(popup)
+      expect is_close_in_top_row(tab)
+      expect_buttons_fit(tab, width)
+      tab.click("Close")
+    }
+  }
+}

@@ -37,3 +37,7 @@ main { position: relative; overflow: clip; background: #a9cf7a; }
   .logo { width: 2rem; }
   h1 { font-size: 1rem; }
 }
+
+@media (width < 26rem) {
+  h1 { font-size: 0.875rem; }
+}

@@ -22,3 +22,8 @@ h2, p { margin: 0; }
 
 .mark { display: flex; align-items: end; justify-content: center; height: 100%; font-size: 0.75rem; }
 .mark svg { min-width: 0; height: 100%; }
+
+@media (width < 28rem) {
+  header { flex-wrap: nowrap; gap: 0.5rem; }
+  h2 { font-size: 1.25rem; }
+}

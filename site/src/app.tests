@@ -33,8 +33,11 @@ fn expect_buttons_fit(tab: BrowserTab, width: Int) {
 
 test "every screen's buttons fit, where each layout is at its narrowest" {
   set_time_limit(120s)
-  (width, height) = each((320, 568), (704, 1000), (992, 1300), (568, 320), (992, 600))
-  tab = open_tab("/")
+  (width, height) =
+    each((320, 568), (360, 700), (384, 800), (704, 1000), (992, 1300), (568, 320), (992, 600))
+  tab = open_blank_tab()
+  if each(true, false) { tab.add_touch_screen() }
+  tab.visit("/")
   tab.resize(width, height)
   tab.set_frame_rate(2)
   expect_buttons_fit(tab, width)

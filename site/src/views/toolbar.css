@@ -42,6 +42,6 @@ button { min-height: 2.75rem; white-space: nowrap; }
   .wordy { position: absolute; clip-path: inset(50%); }
 }
 
-@media (width < 22.5rem) {
-  .primary { min-width: 0; padding-inline: 0.5rem; }
+@media (width < 24rem) {
+  .primary { min-width: 0; padding: 0 0.5rem; line-height: 1.1; white-space: normal; }
 }

@@ -8,12 +8,7 @@ There's a neighborhood for each day of the month, growing from 6 houses to 16.
     stet test --scripts # Some of the tests need Chromium, and the script needs Python too.
     stet prove
 
-It's written in Stet, whose pages are experimental. It has been tried only in Chromium, and not with a screen reader.
-
-## Open questions for the owner
-
-1. **Should each day have a save of its own?** If two tabs save within a few milliseconds, one change is lost, even on different days. A tab saves only when the player acts in it, so it took a script to do this. Separate saves would need a new format.
-2. **Should it be playable with a screen reader?** Houses, crossings and remarks have words, but the arrows on the map and a hint's route don't.
+It's written in Stet, whose pages are experimental. It has been tried only in Chromium.
 
 ## How to play
 
@@ -33,6 +28,12 @@ The browser remembers each day's arrows and best outcome, and the last day opene
 - **An earlier build's save** carries over by itself. Once this build has saved, only its best outcomes still count, so its arrows never come back, and a ribbon that's won in an old tab is kept. An earlier build doesn't see later progress.
 - **In a damaged save,** each best outcome, each arrow and the last day opened is kept or dropped on its own. If the text as a whole can't be read, the month starts afresh, apart from any outcomes in an earlier build's save. Before it saves, the page copies the damaged text to the key `diary.unread`, in the storage area where it was found.
 - **"Some of your saved progress couldn't be read"** shows above the map until the next move, on later visits too. A move is to draw, erase, clear, undo, redo or send, and not to open a day or ask for a hint. An arrow that can be read, but breaks the map's rules, is left off without that message.
+
+## Limits
+
+- There's one save for the whole month, so two tabs that save at the same instant may lose a change, even on different days.
+- It can't be played with a screen reader. Houses, crossings and remarks have words, but the arrows on the map and a hint's route don't.
+- After a crash, the progress that comes back replaces any move that was made in the moment before it appeared.
 
 ## The rules, and how they're kept
 
@@ -68,13 +69,13 @@ Everything in the table's last column is only tested, and so are these. The refe
 - On each day, the solution's arrows can be tapped all along their lines, and a move's remark names every house that it leaves with no arrow. On the first, a touch that isn't finished changes nothing.
 - On the first two days, random sessions of drawing, erasing, undoing, sending, reloading and changing the day show the same arrows, tally, zucchini and calendar as a plain model.
 - Two tabs keep each other's arrows and ribbons, even if one has missed the other's save, unless both save at the same instant.
-- Each kind of move is still there after Chromium is killed two seconds later, even if the page is played and reloaded before it has come back (test/crash.py).
-- An earlier build's save carries over whole, whichever move comes first.
-- The buttons fit screens from 320 pixels wide upright, and from 568 on their side.
+- Each kind of move is still there after Chromium is killed two seconds later, and a win comes back even if the page is played and reloaded first (test/crash.py).
+- An earlier build's save carries over whole, whether the player first draws, clears, sends or opens a day.
+- The buttons fit screens from 320 pixels wide upright, and from 568 on their side, with a mouse or by touch. On phones from 375 pixels wide, the title takes two lines at most, and Close stays in a dialog's top row.
 
 ## The code
 
-It's all in site/src. Tests and styles are beside the files that they're for.
+It's all in site/src. Tests and styles are beside the files that they're for, apart from the script in test/.
 
 | Where | What |
 |-|-|

@@ -2,7 +2,7 @@
 
 It's August, and every house has too much of one vegetable and a short wish list. Draw closed loops of gifts along the garden paths, and send the baskets. Anyone who's left out finds zucchini piled on the porch.
 
-There's a neighborhood for each day of the month, growing from 6 houses to 16.
+There's a neighborhood for each day of the month, growing from 6 houses to 16, and there are six series of others to visit.
 
     stet run --watch    # Serves the page at http://127.0.0.1:8080.
     stet test --scripts # Some of the tests need Chromium, and the script needs Python too.
@@ -20,14 +20,30 @@ It's written in Stet, whose pages are experimental. It has been tried only in Ch
 
 A day's address, such as `?day=12`, gives everyone the same puzzle.
 
+## Visits
+
+The calendar offers six series: Small (8 houses), Medium (12) and Large (16), each Gentle or Tricky. Each has neighborhoods numbered 1 to 999, which are played as a day is. A house has one to three wishes, never for its own crop.
+
+These must always hold:
+
+- Every neighborhood that can be visited can be won, has just one answer to who gives to whom, and is of the level that it says.
+- Nothing that's done on a visit changes August's puzzles, arrows or ribbons, and nothing that's done anywhere takes a visit's win away.
+
+The other rules:
+
+- **The levels** rest on two ways of ruling out arrows. An *only-choice step* settles a pair when a house has just one neighbor left to give to or get from, and rules out other pairs' arrows that clash with all of its routes. A *look ahead* rules out an arrow that would leave some other house no way to give or to get. Only-choice steps settle every pair of a Gentle neighborhood. They settle at most half of a Tricky one's, and both ways together settle the rest.
+- **Choosing a series** opens its lowest number that isn't won, or 1 if all are. After a win, the main button leads to the next that isn't won, going round from 999 to 1, if there is one. A win counts once in its series, and never as a ribbon.
+- **An address** such as `?visit=large-tricky-7` gives everyone the same puzzle, in later builds too. It beats a day in the same address. Any other spelling, even `large-tricky-07`, is ignored. With no day or visit, the page opens the one that was last opened.
+
 ## What's saved
 
-The browser remembers each day's arrows and best outcome, and the last day opened.
+The browser remembers each day's arrows and best outcome, each visit's win, and the day or visit that was last opened.
 
-- **A crash** loses nothing that was drawn, erased or won two seconds or more before it. That may take a moment to appear, and an address with no day then goes on to the last day opened. Opening the page saves nothing.
+- **A visit's arrows** are kept for the 20 visits where the player most recently made a move, even one that left the map empty. An older visit opens empty. August's arrows don't count toward the 20, and are never dropped.
+- **A crash** loses nothing that was drawn, erased or won two seconds or more before it. That may take a moment to appear, and an address with no day or visit then goes on to the last one opened. Opening the page saves nothing, so a day or visit that the page is loaded at counts as the last one opened only after a move there.
 - **An earlier build's save** carries over by itself. Once this build has saved, only its best outcomes still count, so its arrows never come back, and a ribbon that's won in an old tab is kept. An earlier build doesn't see later progress.
-- **In a damaged save,** each best outcome, each arrow and the last day opened is kept or dropped on its own. If the text as a whole can't be read, the month starts afresh, apart from any outcomes in an earlier build's save. Before it saves, the page copies the damaged text to the key `diary.unread`, in the storage area where it was found.
-- **"Some of your saved progress couldn't be read"** shows above the map until the next move, on later visits too. A move is to draw, erase, clear, undo, redo or send, and not to open a day or ask for a hint. An arrow that can be read, but breaks the map's rules, is left off without that message.
+- **In a damaged save,** each best outcome, each visit's win, each arrow and the last day or visit opened is kept or dropped on its own. If the text as a whole can't be read, the month starts afresh, apart from any outcomes in an earlier build's save. Before it saves, the page copies the damaged text to the key `diary.unread`, in the storage area where it was found.
+- **"Some of your saved progress couldn't be read"** shows above the map until the next move, after a reload too. A move is to draw, erase, clear, undo, redo or send, and not to open a day or a visit, or to ask for a hint. An arrow that can be read, but breaks the map's rules, is left off without that message.
 
 ## Limits
 

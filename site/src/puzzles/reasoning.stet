@@ -1,4 +1,5 @@
-// Solves a town as a careful person would, with no guessing, to tell whether it's a fair puzzle.
+// Solves a town as a careful person would, with no guessing, to tell whether it's a fair puzzle and
+// how hard it is. Each town that's given here should have a solution.
 import ../rules/arrow { Arrow }
 import ../rules/plan { Plan }
 import ../rules/search { open_gifts }
@@ -8,8 +9,32 @@ import ../rules/town { Town }
 // when an arrow would spoil every one of some house's choices.
 pub type Skill = beginner | expert
 
-// Whether someone with this skill can settle who gives to whom, in a town that has a solution.
+// `skill` is what it takes to settle every pair.
+pub table Level | label: Str | skill: Skill {
+  gentle        | "Gentle"   | :beginner
+  tricky        | "Tricky"   | :expert
+}
+
+// A town that a beginner gets more than halfway through, but can't finish, is of neither level.
+pub fn level_of(town: Town) -> Level? {
+  settled = settled_count(town, :beginner)
+  if settled == town.houses.size { return :gentle }
+  if 2 * settled <= town.houses.size and can_reason_out(town, :expert) { :tricky } else { none }
+}
+
+// Whether someone with this skill can settle who gives to whom.
 pub fn can_reason_out(town: Town, skill: Skill) -> Bool {
+  settled_count(town, skill) == town.houses.size
+}
+
+// How many pairs of giver and receiver someone with this skill can settle.
+fn settled_count(town: Town, skill: Skill) -> Int {
+  gifts = gifts_left(town, skill)
+  town.house_spots().count(house => is_one_pair(gifts.filter(gift => gift.giver() == house)))
+}
+
+// The wanted gifts that someone with this skill can't rule out.
+fn gifts_left(town: Town, skill: Skill) -> List<Arrow> {
   var gifts = open_gifts(Plan(town))
   loop {
     size_before = gifts.size
@@ -18,17 +43,18 @@ pub fn can_reason_out(town: Town, skill: Skill) -> Bool {
       protect(gifts.filter(gift => gift.receiver() == house), edit gifts, skill)
     }
 
-    if gifts.size == size_before { return pair_count(gifts) == town.houses.size }
+    if gifts.size == size_before { return gifts }
   }
 }
 
 // One of `choices` has to be drawn, so this rules out any other gift that clashes with them all.
 fn protect(choices: [Arrow], edit gifts: List<Arrow>, skill: Skill) {
-  if skill == :beginner and pair_count(choices) > 1 { return }
+  if skill == :beginner and not is_one_pair(choices) { return }
   gifts.retain(gift => choices.any(choice => choice == gift or not choice.clashes(gift)))
 }
 
-// How many pairs of giver and receiver there are, whatever their routes.
-pub fn pair_count(gifts: [Arrow]) -> Int {
-  Set.of(gifts.map(gift => (gift.giver(), gift.receiver()))).size
+// Whether they join just one giver to one receiver, whatever their routes.
+fn is_one_pair(gifts: [Arrow]) -> Bool {
+  first = gifts.first() else return false
+  gifts.all(gift => gift.giver() == first.giver() and gift.receiver() == first.receiver())
 }

@@ -67,6 +67,28 @@ pub fn deduced_in(town: Town) -> List<Route> {
   }
 }
 
+// The pairs of giver and receiver that only-choice steps settle.
+pub fn only_choices_in(town: Town) -> Set<(Spot, Spot)> {
+  var routes = routes_in(town).filter(route => route.is_wanted)
+  loop {
+    settled = routes.filter(route => {
+      routes.all(other => other.from != route.from or other.to == route.to)
+        or routes.all(other => other.to != route.to or other.from == route.from)
+    })
+
+    pairs = Set.of(settled.map(route => (route.from, route.to)))
+    kept = routes.filter(route => {
+      pairs.all(pair => {
+        pair == (route.from, route.to)
+          or settled.any(way => (way.from, way.to) == pair and way.can_go_with(route))
+      })
+    })
+
+    if kept == routes { return pairs }
+    routes = kept
+  }
+}
+
 // The loop has to go round the square, and no two sides that touch can both go by the crossing.
 test "the referee finds the square's seven wins" {
   wins = wins_in(square()).map(win => win.map(route => route.arrow))

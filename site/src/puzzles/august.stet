@@ -12,14 +12,14 @@ pub type Day = Int where 1 <= it <= last_day
 const seed = 6
 
 pub table recipe_for(day: Day) -> Recipe {
-  1       => :first
-  2..=3   => :close
-  4..=7   => :lane
-  8..=12  => :street
-  13..=17 => :green
-  18..=22 => :hamlet
-  23..=27 => :village
-  else    => :parish
+  1       => Recipe { rows: [2, 3, 2], crossings: 1, crop_kinds: 6, most_wishes: 1 }
+  2..=3   => Recipe { rows: [2, 3, 2], crossings: 1, crop_kinds: 6, most_wishes: 2 }
+  4..=7   => Recipe { rows: [3, 4, 3], crossings: 2, crop_kinds: 6, most_wishes: 2 }
+  8..=12  => Recipe { rows: [4, 5, 4], crossings: 3, most_wishes: 2 }
+  13..=17 => Recipe { rows: [5, 6, 5], crossings: 4 }
+  18..=22 => Recipe { rows: [4, 5, 4, 5], crossings: 5, most_wishes: 2, skill: :expert }
+  23..=27 => Recipe { rows: [4, 5, 6, 5], crossings: 5, skill: :expert }
+  else    => Recipe { rows: [5, 6, 5, 6], crossings: 6, skill: :expert }
 }
 
 pub fn puzzle_for(day: Day) -> Puzzle {

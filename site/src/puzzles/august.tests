@@ -62,13 +62,16 @@ fn reachable_count(town: Town) -> Int {
   reached.size
 }
 
-test "every day's map is in one piece, and its wish lists are short and make sense" {
-  puzzle = puzzle_for(each(1..=31))
+pub fn expect_sensible(puzzle: Puzzle) {
   expect reachable_count(puzzle.solution.town) == puzzle.places.size
   for house in puzzle.solution.town.houses {
     expect 1 <= house.wishes.size <= 3 and Set.of(house.wishes).size == house.wishes.size
     expect not house.wishes.has(house.surplus)
   }
+}
+
+test "every day's map is in one piece, and its wish lists are short and make sense" {
+  expect_sensible(puzzle_for(each(1..=31)))
 }
 
 test "a plan that leaves somebody out can't be a puzzle's solution" {

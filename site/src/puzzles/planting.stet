@@ -14,16 +14,12 @@ import ./reasoning { Skill, can_reason_out }
 const names = "Ada Ben Cy Dot Eli Fay Gus Hal Ivy Jo Kit Lou Mae Ned Oz Pia"
 
 // `rows` has the number of lots in each row of the map. Those that aren't crossings are houses.
-pub table Recipe | rows: [Int] | crossings: Size | crop_kinds: Size | most_wishes: Size
-    | skill: Skill {
-  first   | [2, 3, 2]    | 1 | 6 | 1 | :beginner
-  close   | [2, 3, 2]    | 1 | 6 | 2 | :beginner
-  lane    | [3, 4, 3]    | 2 | 6 | 2 | :beginner
-  street  | [4, 5, 4]    | 3 | 7 | 2 | :beginner
-  green   | [5, 6, 5]    | 4 | 7 | 3 | :beginner
-  hamlet  | [4, 5, 4, 5] | 5 | 7 | 2 | :expert
-  village | [4, 5, 6, 5] | 5 | 7 | 3 | :expert
-  parish  | [5, 6, 5, 6] | 6 | 7 | 3 | :expert
+pub data Recipe {
+  rows: List<Int>,
+  crossings: Size,
+  crop_kinds: Size = 7,
+  most_wishes: Size = 3,
+  skill: Skill = :beginner,
 }
 
 // Returns none if this attempt has no room for loops through every house, has too much room, or

@@ -10,9 +10,9 @@ import ../rules/town { Town }
 pub type Skill = beginner | expert
 
 // `skill` is what it takes to settle every pair.
-pub table Level | label: Str | skill: Skill {
-  gentle        | "Gentle"   | :beginner
-  tricky        | "Tricky"   | :expert
+pub table Level | skill: Skill {
+  gentle        | :beginner
+  tricky        | :expert
 }
 
 // A town that a beginner gets more than halfway through, but can't finish, is of neither level.

@@ -2,6 +2,8 @@ import random
 import test_tabs { css, open_tab, role }
 import ./player { drawn, type_initials }
 import ./puzzles/august { puzzle_for }
+import ./puzzles/puzzle { Puzzle }
+import ./puzzles/series { Series, samples_of }
 import ./rules/referee { Route, routes_in, wins_in }
 import ./rules/sample { arrows, plan_of }
 import ./rules/search { all_arrows }
@@ -59,8 +61,7 @@ test "following the hints wins any day, from any scribble" {
   expect left_out(plan).is_empty()
 }
 
-test "choosing just the two houses of each hint wins any day, and never costs an arrow" {
-  puzzle = puzzle_for(each(1..=31))
+pub fn expect_win_by_choosing_houses(puzzle: Puzzle) {
   var plan = puzzle.blank_plan()
   for _ in 0..2 * plan.town.houses.size {
     hint = hint_for(plan, puzzle.solution) else break
@@ -71,6 +72,15 @@ test "choosing just the two houses of each hint wins any day, and never costs an
   }
 
   expect left_out(plan).is_empty()
+}
+
+test "choosing just the two houses of each hint wins any day, and never costs an arrow" {
+  expect_win_by_choosing_houses(puzzle_for(each(1..=31)))
+}
+
+test "choosing just the two houses of each hint wins a visit too" {
+  set_time_limit(120s)
+  for visit in samples_of(each(Series.all)) { expect_win_by_choosing_houses(visit.puzzle()) }
 }
 
 fn can_finish(drawn_routes: [Route], wins: [List<Route>]) -> Bool {
@@ -113,14 +123,12 @@ fn expect_true(hint: Hint, plan: Plan, routes: [Route], wins: [List<Route>]) {
 }
 
 // A hint names the plainest mistake first, so the subtler ones need scribbles that have no others.
-type Scribble = anything | wanted_gifts | right_houses
+pub type Scribble = anything | wanted_gifts | right_houses
 
-test "every hint is true, all the way from a scribble to a win" {
-  set_time_limit(120s)
-  puzzle = puzzle_for(each(1..=31))
+pub fn expect_true_hints(puzzle: Puzzle, scribble: Scribble) {
   town = puzzle.solution.town
   (routes, wins) = (routes_in(town), wins_in(town))
-  pool = match each(Scribble.anything, :wanted_gifts, :right_houses) {
+  pool = match scribble {
     :anything => routes
     :wanted_gifts => routes.filter(route => route.is_wanted)
     :right_houses => routes.filter(route => wins[0][route.from].to == route.to)
@@ -138,6 +146,17 @@ test "every hint is true, all the way from a scribble to a win" {
     expect hint_for(plan, puzzle.solution) is none
     expect wins.any(win => win.all(route => plan.arrows.has(route.arrow)))
   }
+}
+
+test "every hint is true, all the way from a scribble to a win" {
+  set_time_limit(120s)
+  expect_true_hints(puzzle_for(each(1..=31)), each(Scribble.all))
+}
+
+test "a visit's hints are true too, and lead to a win" {
+  set_time_limit(120s)
+  puzzle = each(samples_of(each(Series.all))).puzzle()
+  for scribble in Scribble.all { expect_true_hints(puzzle, scribble) }
 }
 
 test "a hint marks the map until the next move" with test_tabs {

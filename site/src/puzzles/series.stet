@@ -1,5 +1,5 @@
 // The neighborhoods that can be visited, in a series for each size and level.
-import random
+import random { Rng }
 import ./planting { Recipe, plant }
 import ./puzzle { Puzzle }
 import ./reasoning { Level, level_of }
@@ -42,12 +42,36 @@ fn recipes_for(scale: Scale) -> List<Recipe> {
   }
 }
 
+// With these numbers' first puzzles, a player who chose just the two houses of each hint would get a
+// wrong route, be told to erase it, and go round in circles. So each takes its next puzzle, as often
+// as it's listed. slow/visits.sh finds such numbers. They're written out so that a change to the
+// hints can't change a puzzle.
+fn passed_over(series: Series) -> List<Int> {
+  match series {
+    :small_gentle => [35, 232, 259, 260, 413, 475, 480, 565, 595, 779, 810, 896]
+    :small_tricky => [303, 460, 695, 704, 721, 926]
+    :medium_gentle => [3, 50, 68, 104, 112, 165, 196, 213, 219, 261, 273, 377, 381, 405, 430, 476, 476, 480, 612, 633, 635, 636, 643, 646, 656, 691, 712, 730, 740, 772, 785, 803, 812, 842, 881, 959]
+    :medium_tricky => [2, 4, 50, 72, 73, 80, 89, 129, 140, 169, 212, 220, 255, 268, 379, 421, 430, 456, 536, 581, 588, 609, 668, 692, 693, 806, 879, 998]
+    :large_gentle => [50, 73, 78, 146, 161, 195, 210, 210, 339, 387, 615, 742, 774, 924]
+    :large_tricky => [111, 155, 172, 182, 305, 351, 365, 403, 405, 444, 454, 484, 487, 515, 633, 642, 668, 693, 775, 813, 832, 918, 922, 985]
+  }
+}
+
 pub fn Visit.puzzle(self) -> Puzzle {
   var rng = random.stream(@series.seed, @number)
   recipes = recipes_for(@series.scale)
-  recipe = Recipe { ..recipes[rng.below(recipes.size)], skill: @series.level.skill }
+  recipe = recipes[rng.below(recipes.size)]
+  for number in passed_over(@series) {
+    if number == @number { _ = next_puzzle(recipe, @series.level, edit rng) }
+  }
+
+  next_puzzle(recipe, @series.level, edit rng)
+}
+
+fn next_puzzle(recipe: Recipe, level: Level, edit rng: Rng) -> Puzzle {
+  at_level = Recipe { ..recipe, skill: level.skill }
   loop {
-    puzzle = plant(recipe, edit rng) else continue
-    if level_of(puzzle.solution.town) == @series.level { return puzzle }
+    puzzle = plant(at_level, edit rng) else continue
+    if level_of(puzzle.solution.town) == level { return puzzle }
   }
 }

@@ -1,4 +1,5 @@
 // The neighborhoods that can be visited, in a series for each size and level.
+import json { Json }
 import random { Rng }
 import ./planting { Recipe, plant }
 import ./puzzle { Puzzle }
@@ -21,6 +22,9 @@ pub table Series | label: Str      | scale: Scale | level: Level | seed: Int {
 }
 
 pub data Visit { series: Series, number: Number }
+
+Series is Json
+Visit is Json
 
 // They have 8, 12 and 16 houses. With any more crossings, some would take seconds to make.
 fn recipes_for(scale: Scale) -> List<Recipe> {

@@ -1,0 +1,51 @@
+// What's remembered about visits to other neighborhoods.
+import json { Json }
+import ./puzzles/series { Number, Series, Visit, last_number }
+import ./rules/arrow { Arrow }
+
+const most_stays = 20
+
+pub data Stay { visit: Visit, arrows: List<Arrow> }
+
+// `stays` has the visits where the player most recently made a move, newest first. `latest` is none
+// if it's a day that was last opened. `is_salvaged` is as in a Diary.
+pub data Travels {
+  won: Set<Visit> = Set(),
+  stays: List<Stay> = [],
+  latest: Visit? = none,
+  is_salvaged: Bool = false,
+}
+
+Stay is Json
+Travels is Json
+
+pub fn Travels.arrows_in(self, visit: Visit) -> List<Arrow> {
+  @stays.first_where(stay => stay.visit == visit)?.arrows else []
+}
+
+pub fn Travels.note_move(edit self, visit: Visit, arrows: [Arrow], is_win: Bool) {
+  @stays = [Stay { visit, arrows }] + @stays.filter(stay => stay.visit != visit)
+  @stays.truncate(most_stays)
+  @latest = visit
+  @is_salvaged = false
+  if is_win { @won.add(visit) }
+}
+
+pub fn Travels.win_count(self, series: Series) -> Int {
+  @won.count(visit => visit.series == series)
+}
+
+// The series' next number that isn't won, going round from the last to the first if need be.
+pub fn Travels.next_to_win(self, after: Visit) -> Visit? {
+  for ahead in 0..last_number {
+    visit = Visit { series: after.series, number: (after.number + ahead) % last_number + 1 }
+    if not @won.has(visit) { return visit }
+  }
+
+  none
+}
+
+// The series' lowest number that isn't won, or 1 if all are.
+pub fn Travels.first_to_win(self, series: Series) -> Visit {
+  @next_to_win(Visit { series, number: last_number }) else Visit { series, number: 1 }
+}

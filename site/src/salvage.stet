@@ -1,8 +1,13 @@
-// Reads a saved diary, which may be damaged.
+// Reads a saved diary or saved travels, which may be damaged.
 import json
 import ./diary { Diary }
 import ./puzzles/august { Day }
+import ./puzzles/series { Visit }
 import ./rules/arrow { Arrow }
+import ./travels { Stay, Travels }
+
+// A repeated name or deep nesting spoils only the part that it's in.
+const leniently = json.Options { allow_duplicates: true, keep_deeper_raw: true }
 
 pub fn diary_in(text: Str) -> Diary {
   // A sound save is read whole, and any other is marked.
@@ -12,10 +17,7 @@ pub fn diary_in(text: Str) -> Diary {
   }
 
   if json.try_decode<Diary>(text) is some(whole) { return whole }
-
-  // A repeated name or deep nesting spoils only the part that it's in.
-  options = json.Options { allow_duplicates: true, keep_deeper_raw: true }
-  doc = json.parse_with(text, options) catch _ { return Diary { is_salvaged: true } }
+  doc = json.parse_with(text, leniently) catch _ { return Diary { is_salvaged: true } }
   sound_parts(items_in(doc.at("entries")), day_in(doc.at("latest_day")) else 1)
 }
 
@@ -47,6 +49,23 @@ spec fn has_ribbon(entries: [json.Node], day: Int) -> Bool {
   any pair in entries {
     pair.item(0).as_int() == day and pair.item(1).at("fewest_left_out").as_int() == 0
   }
+}
+
+pub fn travels_in(text: Str) -> Travels {
+  if json.try_decode<Travels>(text) is some(whole) { return whole }
+  doc = json.parse_with(text, leniently) catch _ { return Travels { is_salvaged: true } }
+  Travels {
+    won: Set.of(items_in(doc.at("won")).filter_map(visit_in)),
+    stays: items_in(doc.at("stays")).filter_map(stay_in),
+    latest: visit_in(doc.at("latest")),
+    is_salvaged: true,
+  }
+}
+
+fn visit_in(item: json.Node) -> Visit? { json.try_decode<Visit>(item.json()) }
+
+fn stay_in(item: json.Node) -> Stay? {
+  Stay { visit: try visit_in(item.at("visit")), arrows: arrows_in(item.at("arrows")) }
 }
 
 fn items_in(list: json.Node) -> List<json.Node> { list.as_list()?.list() else [] }

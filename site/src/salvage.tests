@@ -88,3 +88,60 @@ test "a text that's cut short anywhere isn't guessed at" {
 test "JSON that isn't a diary starts the month afresh" {
   expect diary_in(each("null", "[]", "7", `"diary"`)) == Diary { is_salvaged: true }
 }
+
+data StaySample { visit: Part<Visit>, arrows: List<Part<Arrow>> }
+
+fn written_list<T: json.Json>(parts: [Part<T>]) -> Text {
+  "[{parts.map(it => written(it.junk, json.encode(it.value))).join(",")}]"
+}
+
+fn sound_values<T: Copy>(parts: [Part<T>]) -> List<T> {
+  parts.filter(it => it.junk is none).map(it => it.value)
+}
+
+test "each win, each of a visit's arrows and the last visit is kept or dropped on its own" (
+  won: List<Part<Visit>>,
+  stays: List<Part<StaySample>>,
+  latest: Part<Visit>,
+) {
+  entries = stays.map(stay => {
+    visit = written(stay.value.visit.junk, json.encode(stay.value.visit.value))
+    written(stay.junk, `{"visit":` + visit + `,"arrows":` + written_list(stay.value.arrows) + `}`)
+  })
+
+  last = written(latest.junk, json.encode(latest.value))
+  found = travels_in(
+    `{"won":` + written_list(won) + `,"stays":[` + entries.join(",") + `],"latest":` + last + `}`
+  )
+  kept = sound_values(stays).filter(it => it.visit.junk is none)
+  expect found.won == Set.of(sound_values(won))
+  expect found.stays
+    == kept.map(it => Stay { visit: it.visit.value, arrows: sound_values(it.arrows) })
+  expect found.latest == sound_values([latest]).first()
+
+  is_whole = found.won.size == won.size
+    and kept.size == stays.size
+    and latest.junk is none
+    and kept.all(stay => stay.arrows.all(it => it.junk is none))
+  expect found.is_salvaged == not is_whole
+}
+
+test "a list of wins that can't be read costs no arrows, and the other way round" {
+  visit = Visit { series: :large_tricky, number: 7 }
+  stays = [Stay { visit, arrows: arrows("01") }]
+  junk = each(Junk.all).text
+  expect travels_in(`{"won":` + junk + `,"stays":` + json.encode(stays) + `}`)
+    == Travels { stays, is_salvaged: true }
+  expect travels_in(`{"won":[` + json.encode(visit) + `],"stays":` + junk + `}`)
+    == Travels { won: Set.of([visit]), is_salvaged: true }
+}
+
+test "a win of a visit that doesn't exist is dropped" {
+  bad = each(
+    `"small_gentle","number":0`,
+    `"small_gentle","number":1000`,
+    `"huge_gentle","number":1`,
+  )
+  found = travels_in(`{"won":[{"series":` + bad + `},{"series":"small_gentle","number":2}]}`)
+  expect found.won.keys() == [Visit { series: :small_gentle, number: 2 }] and found.is_salvaged
+}

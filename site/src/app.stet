@@ -18,13 +18,13 @@ view Page() {
   <div class="page light" on.keydown={commands.press(event)}>
     <div>
       <Header/>
-      if save.progress.is_salvaged {
+      if save.is_salvaged {
         <p class="damage" role="alert">"Some of your saved progress couldn't be read."</p>
       }
     </div>
-    <main class.first-day={game.day == 1}>
+    <main class.first-day={game.here == :day(1)}>
       <Board/>
-      if game.day == 1 and game.is_planning { <Notice/> }
+      if game.here == :day(1) and game.is_planning { <Notice/> }
       if game.is_won { <Prize/> }
     </main>
     <Toolbar/>
@@ -40,7 +40,7 @@ view Header() {
     </svg>
     <h1>"The Great Zucchini Exchange"</h1>
     <button on.click={@popup = :calendar}>
-      <Icon name={icons.calendar_days}/>"August {game.day}"
+      <Icon name={icons.calendar_days}/>{game.here.title()}
     </button>
     <button class="ghost icon" aria-label="How to play" on.click={@popup = :help}>
       <Icon name={icons.circle_question_mark}/>

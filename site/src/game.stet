@@ -1,9 +1,9 @@
 // The state of the game, and everything that changes it.
 import extra/undo as steps
-import ./days
+import ./address
 import ./gestures
 import ./hints { Hint, hint_for }
-import ./puzzles/august { Day, puzzle_for }
+import ./neighborhood { Neighborhood }
 import ./remarks
 import ./rules/arrow { Arrow }
 import ./rules/plan { Plan }
@@ -13,11 +13,11 @@ import ./save
 
 pub type Phase = planning | delivering | delivered
 
-pub var day: Day = days.in_address() else save.progress.latest_day
-pub var puzzle = puzzle_for(@day)
+pub var here: Neighborhood = address.asked_for() else save.latest
+pub var puzzle = @here.puzzle()
 pub var plan = saved_plan()
 pub var history = steps.History<Plan>.new()
-pub var remark: Text = remarks.opening(@day)
+pub var remark: Text = @here.opening()
 pub var hint: Hint? = none
 pub var phase = Phase.planning
 
@@ -30,7 +30,7 @@ pub live is_won = @phase == :delivered and left_out(@plan).is_empty()
 
 // Saved arrows are drawn afresh, so they're held to the same rules as new ones.
 fn saved_plan() -> Plan {
-  @puzzle.blank_plan().adding(save.progress.entry(@day).arrows)
+  @puzzle.blank_plan().adding(save.arrows_in(@here))
 }
 
 // The save may have been changed by another tab, or have come back after a crash.
@@ -41,22 +41,22 @@ pub fn follow_save() {
 fn load_plan() {
   @plan = saved_plan()
   @history.clear()
-  enter(:planning, remarks.opening(@day))
+  enter(:planning, @here.opening())
 }
 
-pub fn open(chosen: Day) {
-  save.note_day(chosen)
-  @day = chosen
-  @puzzle = puzzle_for(chosen)
+pub fn open(chosen: Neighborhood) {
+  save.note_opened(chosen)
+  @here = chosen
+  @puzzle = chosen.puzzle()
   load_plan()
 }
 
-// Nothing else saves arrows. A save replaces all of the day's, so this first takes in any that the
-// tab hasn't heard of. `move` returns what to say, or none if there was nothing to do.
+// Nothing else changes arrows. A save replaces all of the neighborhood's, so this first takes in any
+// that the tab hasn't heard of. `move` returns what to say, or none if there was nothing to do.
 fn make_move(move: fn() -> Text?) {
   save.read_again()
   news = move() else return
-  save.note_arrows(@day, @plan.arrows)
+  save.note_arrows(@here, @plan.arrows)
   enter(:planning, news)
 }
 
@@ -85,7 +85,7 @@ pub fn erase(giver: Spot) {
 pub fn clear() {
   make_move(() => {
     @history.change(edit @plan, it => it = Plan(it.town))
-    remarks.opening(@day)
+    @here.opening()
   })
 }
 
@@ -107,7 +107,7 @@ pub fn show_hint() {
 pub fn send() {
   if not @is_planning { return }
   save.read_again()
-  save.note_outcome(@day, left_out(@plan).size)
+  save.note_outcome(@here, @plan.arrows, left_out(@plan).size)
   @journey = 0.0
   enter(:delivering, remarks.on_send(@plan))
 }

@@ -6,6 +6,7 @@
 //        4 Eli     5 Fay
 import test_tabs { BrowserTab, css }
 import ./point { Point }
+import ./rules/arrow { Arrow }
 
 pub fn board() -> Text { css("#board") }
 
@@ -44,6 +45,14 @@ pub fn type_initials(tab: BrowserTab, initials: Str) {
     if initial != ' ' { tab.press("{initial}") }
   }
 }
+
+// Draws by choosing each stop, so that the arrows take just these routes.
+pub fn draw_arrows(tab: BrowserTab, arrows: [Arrow]) {
+  for stop in arrows.flat_map(arrow => arrow.stops) { tab.press_in(css("#spot-{stop}"), "enter") }
+}
+
+// The day or the visit, as the header names it.
+pub fn title_of(tab: BrowserTab) -> Text { tab.texts(css("h1 + button")).join("") }
 
 // The arrows on the map in their givers' order, as in "0-6-4 4-2". `only` narrows the selector.
 pub fn drawn(tab: BrowserTab, only: Str = "") -> Text {

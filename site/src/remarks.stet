@@ -4,6 +4,8 @@ import ./rules/plan { Plan }
 import ./rules/town { Spot, Town }
 import ./rules/trade { left_out, trades }
 
+pub const goal = "Get every house into a closed loop. Anyone who's left out gets zucchini."
+
 // What's said as a day begins. The early days each teach one thing.
 pub table opening(day: Int) -> Str {
   1     => "Drag each basket to a neighbor who's wishing for it, until every house is in a closed loop."
@@ -12,7 +14,7 @@ pub table opening(day: Int) -> Str {
   8     => "It's National Sneak Some Zucchini onto Your Neighbor's Porch Day. Be careful."
   18    => "It gets harder from here. Before you take a path, ask who else needs it."
   31    => "It's the last day of August, and the zucchini are the size of canoes."
-  else  => "Get every house into a closed loop. Anyone who's left out gets zucchini."
+  else  => goal
 }
 
 pub const all_in_loops = "Everyone's in a loop. Send the baskets!"

@@ -1,15 +1,20 @@
-// Keeps the diary in the browser. Nothing is written until the player acts, since what a crash has
-// taken comes back only a moment after the page opens.
+// Keeps the diary and the travels in the browser. Nothing is written until the player acts, since
+// what a crash has taken comes back only a moment after the page opens.
 import json
 import page
 import storage
 import ./diary { Diary }
 import ./game
+import ./neighborhood { Neighborhood }
 import ./puzzles/august { Day }
+import ./puzzles/series { Visit }
 import ./rules/arrow { Arrow }
-import ./salvage { diary_in }
+import ./salvage { diary_in, travels_in }
+import ./travels { Travels }
 
 fn from_text(text: Str) -> Diary? { diary_in(text) }
+
+fn travels_from_text(text: Str) -> Travels? { travels_in(text) }
 
 // Earlier builds saved here. It stands in until this one has saved, and is never changed.
 live earlier =
@@ -24,42 +29,103 @@ live current = storage.slot(
   on.outside_change: game.follow_save(),
 )
 
+// Visits are saved apart from the diary, where an earlier build's tab would drop them as it saved.
+live away = storage.slot(
+  "travels",
+  Travels {},
+  area: :unsent,
+  from_text: travels_from_text,
+  on.outside_change: game.follow_save(),
+)
+
 // An earlier build's tab may still be open, and win a ribbon.
 pub live progress = @current.value.with_outcomes_of(@earlier.value)
+
+pub live visits = @away.value
+pub live is_salvaged = @progress.is_salvaged or @visits.is_salvaged
+
+pub live latest: Neighborhood = if @visits.latest is some(visit) {
+  :visit(visit)
+} else {
+  :day(@progress.latest_day)
+}
 
 // Takes in any save that this tab hasn't heard of.
 pub fn read_again() {
   @earlier.read_again()
   @current.read_again()
+  @away.read_again()
 }
 
 // Waits until what a crash took has been put back, which Storage does before it looks for a file.
 pub fn wait_for_recovery() { _ = await Storage.get_file("diary") }
 
-pub fn note_day(day: Day) { change(it => it.latest_day = day) }
-
-pub fn note_arrows(day: Day, arrows: [Arrow]) {
-  change(it => {
-    it.note_arrows(day, arrows)
-    it.is_salvaged = false
-  })
+pub fn arrows_in(here: Neighborhood) -> List<Arrow> {
+  match here {
+    :day(day) => @progress.entry(day).arrows
+    :visit(visit) => @visits.arrows_in(visit)
+  }
 }
 
-pub fn note_outcome(day: Day, left_out: Size) {
-  change(it => {
-    it.note_outcome(day, left_out)
-    it.is_salvaged = false
-  })
+pub fn note_opened(here: Neighborhood) {
+  match here {
+    :day(day) => {
+      change_diary(it => it.latest_day = day)
+      @away.read_again()
+      if @visits.latest is not none { change_travels(it => it.latest = none) }
+    }
+    :visit(visit) => change_travels(it => it.latest = visit)
+  }
 }
 
-fn change(make_change: pure fn(edit Diary)) {
-  keep_if_damaged(:local)
-  keep_if_damaged(:unsent)
+pub fn note_arrows(here: Neighborhood, arrows: [Arrow]) {
+  match here {
+    :day(day) => note_move_on_day(day, it => it.note_arrows(day, arrows))
+    :visit(visit) => note_move_on_visit(visit, arrows, is_win: false)
+  }
+}
+
+pub fn note_outcome(here: Neighborhood, arrows: [Arrow], left_out: Size) {
+  match here {
+    :day(day) => note_move_on_day(day, it => it.note_outcome(day, left_out))
+    :visit(visit) => note_move_on_visit(visit, arrows, is_win: left_out == 0)
+  }
+}
+
+// A move writes to the other save only if it must, since another tab may be writing there.
+fn note_move_on_day(day: Day, note: pure fn(edit Diary)) {
+  change_diary(it => {
+    note(edit it)
+    it.latest_day = day
+    it.is_salvaged = false
+  })
+
+  if @visits.latest is not none or @visits.is_salvaged {
+    change_travels(it => {
+      it.latest = none
+      it.is_salvaged = false
+    })
+  }
+}
+
+fn note_move_on_visit(visit: Visit, arrows: [Arrow], is_win: Bool) {
+  change_travels(it => it.note_move(visit, arrows, is_win))
+  if @progress.is_salvaged { change_diary(it => it.is_salvaged = false) }
+}
+
+fn change_diary(make_change: pure fn(edit Diary)) {
+  keep_if_damaged<Diary>(:local, "diary")
+  keep_if_damaged<Diary>(:unsent, "diary")
   @current.change(make_change)
 }
 
+fn change_travels(make_change: pure fn(edit Travels)) {
+  keep_if_damaged<Travels>(:unsent, "travels")
+  @away.change(make_change)
+}
+
 // A slot does this by itself only for a text that it can make nothing of.
-fn keep_if_damaged(area: page.StorageArea) {
-  text = Storage.get(area, "diary") else return
-  if json.try_decode<Diary>(text) is none { _ = Storage.set(area, "diary.unread", text) }
+fn keep_if_damaged<T: json.Json + Owned>(area: page.StorageArea, key: Str) {
+  text = Storage.get(area, key) else return
+  if json.try_decode<T>(text) is none { _ = Storage.set(area, "{key}.unread", text) }
 }

@@ -26,6 +26,14 @@ pub data Visit { series: Series, number: Number }
 Series is Json
 Visit is Json
 
+// As in "large-tricky-7".
+pub fn Visit.slug(self) -> Text { "{@series.name.replace("_", "-")}-{@number}" }
+
+pub fn Visit.from_slug(text: Str) -> Visit? {
+  number = try Number.of(try text.cut_last('-').1?.to_int())
+  Series.all.map(series => Visit { series, number }).first_where(visit => visit.slug() == text)
+}
+
 // They have 8, 12 and 16 houses. With any more crossings, some would take seconds to make.
 fn recipes_for(scale: Scale) -> List<Recipe> {
   match scale {
@@ -46,18 +54,27 @@ fn recipes_for(scale: Scale) -> List<Recipe> {
   }
 }
 
-// With these numbers' first puzzles, a player who chose just the two houses of each hint would get a
-// wrong route, be told to erase it, and go round in circles. So each takes its next puzzle, as often
-// as it's listed. slow/visits.sh finds such numbers. They're written out so that a change to the
-// hints can't change a puzzle.
+// With these numbers' first puzzles, a player who chose just the two houses of each hint would get
+// a wrong route, be told to erase it, and go round in circles. So each takes its next puzzle, as
+// often as it's listed. slow/visits.sh finds such numbers. They're written out so that a change to
+// the hints can't change a puzzle.
 fn passed_over(series: Series) -> List<Int> {
   match series {
     :small_gentle => [35, 232, 259, 260, 413, 475, 480, 565, 595, 779, 810, 896]
     :small_tricky => [303, 460, 695, 704, 721, 926]
-    :medium_gentle => [3, 50, 68, 104, 112, 165, 196, 213, 219, 261, 273, 377, 381, 405, 430, 476, 476, 480, 612, 633, 635, 636, 643, 646, 656, 691, 712, 730, 740, 772, 785, 803, 812, 842, 881, 959]
-    :medium_tricky => [2, 4, 50, 72, 73, 80, 89, 129, 140, 169, 212, 220, 255, 268, 379, 421, 430, 456, 536, 581, 588, 609, 668, 692, 693, 806, 879, 998]
+    :medium_gentle => [
+      3, 50, 68, 104, 112, 165, 196, 213, 219, 261, 273, 377, 381, 405, 430, 476, 476, 480, 612,
+      633, 635, 636, 643, 646, 656, 691, 712, 730, 740, 772, 785, 803, 812, 842, 881, 959,
+    ]
+    :medium_tricky => [
+      2, 4, 50, 72, 73, 80, 89, 129, 140, 169, 212, 220, 255, 268, 379, 421, 430, 456, 536, 581,
+      588, 609, 668, 692, 693, 806, 879, 998,
+    ]
     :large_gentle => [50, 73, 78, 146, 161, 195, 210, 210, 339, 387, 615, 742, 774, 924]
-    :large_tricky => [111, 155, 172, 182, 305, 351, 365, 403, 405, 444, 454, 484, 487, 515, 633, 642, 668, 693, 775, 813, 832, 918, 922, 985]
+    :large_tricky => [
+      111, 155, 172, 182, 305, 351, 365, 403, 405, 444, 454, 484, 487, 515, 633, 642, 668, 693, 775,
+      813, 832, 918, 922, 985,
+    ]
   }
 }
 

@@ -42,3 +42,15 @@ test "no two have the same houses, and most of a series' maps and crops differ t
     expect Set.of(alike.map(town => town.houses.map(house => house.surplus))).size == 21
   }
 }
+
+test "a visit is found by its slug" (visit: Visit) { expect Visit.from_slug(visit.slug()) == visit }
+
+test "no other spelling is a visit" {
+  for end in ["", "-", "-0", "-1000", "--7", "-07", "-+7", "-7 ", "-7-7", "-99999999999999999999"] {
+    expect Visit.from_slug("large-tricky{end}") is none
+  }
+
+  for text in ["", "7", "-7", "large-7", "huge-gentle-1", "large_tricky-7", "Large-Tricky-7"] {
+    expect Visit.from_slug(text) is none
+  }
+}

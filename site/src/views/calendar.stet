@@ -1,6 +1,6 @@
 // The month's neighborhoods, and how each has gone.
 import widgets/dialog
-import ../days
+import ../address
 import ../game
 import ../puzzles/august { Day, last_day, recipe_for }
 import ../save
@@ -19,7 +19,7 @@ pub view Calendar(on.close) {
         <DayButton
           day={day}
           on.choose={
-            days.go_to(day)
+            address.go_to(:day(day))
             on.close()
           }
         />
@@ -44,8 +44,8 @@ view DayButton(day: Day, on.choose) {
   <button
     class="plain day"
     aria-label="August {day}, {outcome}"
-    aria-current={if day == game.day { "date" }}
-    autofocus={day == game.day}
+    aria-current={if game.here == :day(day) { "date" }}
+    autofocus={game.here == :day(day)}
     on.click={on.choose()}
   >
     <b>"{day}"</b>

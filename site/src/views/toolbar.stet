@@ -1,8 +1,9 @@
 // The bar below the map, with the tally, the latest remark and the buttons.
 import icons { Icon }
-import ../days
+import ../address
 import ../game
 import ../gestures
+import ../neighborhood { Neighborhood }
 import ../rules/trade { left_out, trades }
 import ../save
 
@@ -48,10 +49,24 @@ view PlanningButtons() {
   </button>
 }
 
+// Where to go after a win, and what the button calls it.
+fn next_to_win() -> (Neighborhood, Text)? {
+  match game.here {
+    :day(today) => {
+      next = try save.progress.next_to_win(today)
+      (:day(next), "August {next}")
+    }
+    :visit(visit) => {
+      next = try save.visits.next_to_win(visit)
+      (:visit(next), "number {next.number}")
+    }
+  }
+}
+
 view OutcomeButtons() {
-  if game.is_won and save.progress.next_to_win(game.day) is some(next) {
+  if game.is_won and next_to_win() is some((next, words)) {
     <button class="ghost" on.click={game.replan()}>"Back to the plan"</button>
-    <button class="primary" autofocus on.click={days.go_to(next)}>"On to August {next}"</button>
+    <button class="primary" autofocus on.click={address.go_to(next)}>"On to {words}"</button>
   } else {
     <button class="primary" autofocus on.click={game.replan()}>"Back to the plan"</button>
   }

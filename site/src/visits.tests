@@ -1,0 +1,75 @@
+// Getting to a visit, and playing it.
+import json
+import test_tabs { BrowserTab, css, open_tab, wait }
+import ./player { draw_arrows, drawn, title_of, type_initials }
+import ./puzzles/series { Series, Visit }
+import ./travels { Travels }
+
+with test_tabs
+
+// Opens the visit, draws its solution and sends the baskets.
+pub fn win(tab: BrowserTab, slug: Str) {
+  visit = Visit.from_slug(slug) else panic("there's no such visit")
+  if tab.address() != "/?visit={slug}" { tab.visit("/?visit={slug}") }
+  tab.set_frame_rate(1)
+  draw_arrows(tab, visit.puzzle().solution.arrows)
+  tab.click("Send the baskets")
+  wait(6s)
+}
+
+test "a visit in the address beats a day, and a bad one is ignored" {
+  set_time_limit(120s)
+  tab = open_tab("/?visit=large-tricky-7")
+  draw_arrows(tab, Visit { series: :large_tricky, number: 7 }.puzzle().solution.arrows[..1])
+  arrow = drawn(tab)
+  expect tab.count(css(".yard")) == 16 and tab.count(css(".gift")) == 1
+  for query in ["", "?visit=large-tricky-0", "?visit=large-tricky-1000", "?visit=huge-gentle-1"] {
+    tab.visit("/{query}")
+    expect title_of(tab) == "Large Tricky 7" and drawn(tab) == arrow
+    expect tab.address() == "/?visit=large-tricky-7"
+  }
+
+  tab.visit("/?day=3&visit=small-gentle-5")
+  expect title_of(tab) == "Small Gentle 5"
+  tab.visit("/?day=3&visit=nonsense")
+  expect title_of(tab) == "August 3"
+}
+
+test "a win leads on to the next number that isn't won, and isn't lost by playing again" {
+  set_time_limit(120s)
+  tab = open_tab("/")
+  for number in [2, 1, 999, 1] {
+    win(tab, "small-gentle-{number}")
+    expect tab.texts(css("footer .primary")) == ["On to number 3"]
+  }
+
+  tab.click("Back to the plan")
+  tab.click("Clear")
+  tab.click("Send the baskets")
+  wait(6s)
+  expect tab.count(css(".pile")) == 8 and tab.texts(css("footer button")) == ["Back to the plan"]
+}
+
+test "Undo stays in its own neighborhood, and Back returns to the arrows that won" {
+  tab = open_tab("/?visit=small-tricky-7")
+  win(tab, "small-tricky-7")
+  tab.click("On to number 8")
+  expect tab.address() == "/?visit=small-tricky-8" and drawn(tab) == "" and tab.is_disabled("Undo")
+  type_initials(tab, "ab")
+  expect tab.count(css(".gift")) == 1
+  tab.click("Undo")
+  expect drawn(tab) == "" and tab.is_disabled("Undo")
+  tab.back()
+  expect title_of(tab) == "Small Tricky 7" and tab.count(css(".gift")) == 8
+  expect tab.is_disabled("Undo") and tab.is_disabled("Redo")
+}
+
+test "there's no next number once a series is all won" {
+  set_time_limit(120s)
+  tab = open_tab("/")
+  all = List.filled_by(999, i => Visit { series: :small_gentle, number: i + 1 })
+  saved = Travels { won: Set.of(all.filter(visit => visit.number != 500)) }
+  tab.store(:unsent, "travels", json.encode(saved))
+  win(tab, "small-gentle-500")
+  expect tab.count(css(".heart")) == 8 and tab.texts(css("footer button")) == ["Back to the plan"]
+}

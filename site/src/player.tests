@@ -54,6 +54,19 @@ pub fn draw_arrows(tab: BrowserTab, arrows: [Arrow]) {
 // The day or the visit, as the header names it.
 pub fn title_of(tab: BrowserTab) -> Text { tab.texts(css("h1 + button")).join("") }
 
+// What the calendar says of August, and then of each series, as in "1 of 31 ribbons" and "2 won".
+pub fn counts(tab: BrowserTab) -> List<Text> {
+  tab.click(css("h1 + button"))
+  words = tab.texts(css("dialog header p, .series small"))
+  tab.click("Close")
+  words
+}
+
+pub fn choose_series(tab: BrowserTab, label: Str) {
+  tab.click(css("h1 + button"))
+  tab.click(css(".series b", text: label))
+}
+
 // The arrows on the map in their givers' order, as in "0-6-4 4-2". `only` narrows the selector.
 pub fn drawn(tab: BrowserTab, only: Str = "") -> Text {
   houses_with(tab, "#gift-", only)

@@ -1,8 +1,9 @@
-// The month's neighborhoods, and how each has gone.
+// The month's neighborhoods and the series to visit, and how each has gone.
 import widgets/dialog
 import ../address
 import ../game
 import ../puzzles/august { Day, last_day, recipe_for }
+import ../puzzles/series { Series }
 import ../save
 import ./prize { Ribbon }
 import ./produce { Zucchini }
@@ -30,7 +31,35 @@ pub view Calendar(on.close) {
     } else {
       <p>"Pick any day. The neighborhoods grow as the month goes on."</p>
     }
+    <h3>"Visit another neighborhood"</h3>
+    <div class="all-series">
+      for series in Series.all {
+        <SeriesButton
+          series={series}
+          on.choose={
+            save.read_again()
+            address.go_to(:visit(save.visits.first_to_win(series)))
+            on.close()
+          }
+        />
+      }
+    </div>
   </dialog.Dialog>
+}
+
+view SeriesButton(series: Series, on.choose) {
+  count = "{save.visits.win_count(series)} won"
+  is_current = game.here is :visit(visit) and visit.series == series
+
+  <button
+    class="plain series"
+    aria-label="{series.label}, {count}"
+    aria-current={if is_current { "true" }}
+    on.click={on.choose()}
+  >
+    <b>{series.label}</b>
+    <small>{count}</small>
+  </button>
 }
 
 view DayButton(day: Day, on.choose) {

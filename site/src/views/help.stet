@@ -44,6 +44,18 @@ pub view Help(on.close) {
         "and only if every gift in the loop is wanted. You may need several loops."
       </li>
       <li><b>"Anyone left out gets zucchini. "</b> "There's always a way to include everyone."</li>
+      <li>
+        <b>"The calendar has more neighborhoods to visit. "</b>
+        "Each has just one answer to who gives to whom, and you never have to guess."
+      </li>
+      <li>
+        <b>"In a Gentle one, "</b>
+        "there's always a house with just one neighbor left to give to, or to get from."
+      </li>
+      <li>
+        <b>"In a Tricky one, "</b>
+        "that gets you halfway at most. Then look ahead, and rule out any arrow that would leave another house no way to give, or no way to get."
+      </li>
     </ul>
     <details>
       <summary>"Keyboard"</summary>

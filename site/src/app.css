@@ -38,6 +38,11 @@ main { position: relative; overflow: clip; background: #a9cf7a; }
   h1 { font-size: 1rem; }
 }
 
+/* A visit's name takes two lines, so that it needs no more room than a day's. */
+@media (width < 32rem) {
+  .visiting { width: 7.5rem; padding: 0 0.5rem; font-size: 0.875rem; line-height: 1.1; white-space: normal; }
+}
+
 @media (width < 26rem) {
   h1 { font-size: 0.875rem; }
 }

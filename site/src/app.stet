@@ -39,7 +39,7 @@ view Header() {
       <g transform="rotate(-30)"><Zucchini/></g>
     </svg>
     <h1>"The Great Zucchini Exchange"</h1>
-    <button on.click={@popup = :calendar}>
+    <button class.visiting={game.here is :visit(_)} on.click={@popup = :calendar}>
       <Icon name={icons.calendar_days}/>{game.here.title()}
     </button>
     <button class="ghost icon" aria-label="How to play" on.click={@popup = :help}>

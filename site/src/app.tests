@@ -1,6 +1,7 @@
 import test_tabs { BrowserTab, css, open_blank_tab, open_tab, wait }
-import ./player { drag, drawn, type_initials }
+import ./player { drag, drawn, title_of, type_initials }
 import ./puzzles/august { puzzle_for }
+import ./puzzles/series { Series }
 
 with test_tabs
 
@@ -117,5 +118,42 @@ test "the top rows fit phones, with or without touch, and with their longest wor
       expect_buttons_fit(tab, width)
       tab.click("Close")
     }
+  }
+}
+
+fn expect_in_view(tab: BrowserTab, selector: Str, width: Int, height: Int) {
+  expect tab.count(css(selector)) > 0
+  for box in tab.bounding_boxes(css(selector)) {
+    expect box.x >= 0.0 and box.x + box.width <= F64(width)
+    expect box.y >= 0.0 and box.y + box.height <= F64(height)
+  }
+}
+
+test "the longest name of a visit fits a phone's top row" {
+  set_time_limit(120s)
+  tab = open_blank_tab()
+  if each(true, false) { tab.add_touch_screen() }
+  tab.visit("/?visit=medium-tricky-999")
+  for width in [320, 375, 390, 416, 511, 512, 704] {
+    tab.resize(width, 800)
+    expect title_of(tab) == "Medium Tricky 999"
+    expect not tab.overflows_horizontally(css("html, header, header button"))
+    expect_in_view(tab, ".yard, button", width, 800)
+
+    // From 704 pixels, the title has a desktop's larger lines.
+    if 375 <= width < 704 { expect has_short_title(tab) }
+  }
+}
+
+test "each series can be reached from the calendar on the narrowest phone" {
+  set_time_limit(120s)
+  tab = open_phone(1, 320)
+  tab.resize(320, 568)
+  for series in Series.all {
+    tab.tap(css("h1 + button"))
+    expect_buttons_fit(tab, 320)
+    expect not tab.overflows_horizontally(css(".series"))
+    tab.tap("{series.label}, 0 won")
+    expect title_of(tab) == "{series.label} 1"
   }
 }

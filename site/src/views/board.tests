@@ -49,6 +49,20 @@ test "a longer wish list shows every wish, and ticks just the one that's met" {
   expect tab.attribute(css("#spot-0 .wish:not(:has(.tick)) .vegetable"), "data-crop") == "eggplant"
 }
 
+test "the mark for a met wish is centered on its vegetable, and reaches no other's middle" {
+  set_time_limit(120s)
+  tab = open_tab("/?day=31")
+  type_initials(tab, "ed")
+  expect tab.attribute(css("#spot-3 .wish:has(.ring) .vegetable"), "data-crop") == "garlic"
+  middles = tab.bounding_boxes(css("#spot-3 .wish .vegetable")).map(it => it.x + it.width / 2.0)
+  expect middles.size == 3
+  for part in [".ring", ".tick"] {
+    mark = tab.bounding_box(css(part))
+    expect (mark.x + mark.width / 2.0 - middles[1]).abs() < 1.0
+    expect middles[0] < mark.x and mark.x + mark.width < middles[2]
+  }
+}
+
 test "paths are drawn between the spots that they join" {
   tab = open_tab("/")
   ring = [0, 1, 3, 5, 4, 2]

@@ -18,5 +18,6 @@
 .window.lit { fill: #ffd23f; }
 .bubble { fill: #fff; }
 
+.ring { fill: #d3f0b4; stroke: #237a37; stroke-width: 4; }
 .tick { fill: #237a37; stroke: #fff; stroke-width: 2.6; stroke-linecap: round; }
 .tick path { fill: none; }

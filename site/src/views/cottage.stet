@@ -23,7 +23,7 @@ pub view Cottage(house: House, is_lit: Bool) {
   </g>
 }
 
-// The wish that an arrow has promised to meet gets a tick.
+// The wish that an arrow has promised to meet is ringed, and has a tick right under it.
 pub view WishList(wishes: [Crop], promised: Crop?) {
   width = wishes.size * wish_spacing + 8
 
@@ -32,9 +32,10 @@ pub view WishList(wishes: [Crop], promised: Crop?) {
     <path class="bubble" d="M-6-22.5 2-35 9-22.5"/>
     for i, wish in wishes key i {
       <g class="wish" transform="translate({(2 * i + 1 - wishes.size) * wish_spacing / 2} 0)">
+        if wish == promised { <circle class="ring" r="23"/> }
         <g transform="scale(0.95)"><Vegetable crop={wish}/></g>
         if wish == promised {
-          <g class="tick"><circle cx="10" cy="17" r="10"/><path d="M5 17 9 21 15 13"/></g>
+          <g class="tick"><circle cy="25" r="10"/><path d="M-5 25-1 29 5 21"/></g>
         }
       </g>
     }

@@ -39,10 +39,30 @@ main { position: relative; overflow: clip; background: #a9cf7a; }
 }
 
 /* A visit's name takes two lines, so that it needs no more room than a day's. */
-@media (width < 32rem) {
+@media (width < 32rem), (height < 30rem) and (aspect-ratio >= 7 / 4) {
   .visiting { width: 7.5rem; padding: 0 0.5rem; font-size: 0.875rem; line-height: 1.1; white-space: normal; }
 }
 
 @media (width < 26rem) {
   h1 { font-size: 0.875rem; }
+}
+
+/* A phone on its side has no height to spare, so the header and the toolbar go beside the map. */
+@media (height < 30rem) and (aspect-ratio >= 7 / 4) {
+  .page {
+    grid-template:
+      "damage header" 0
+      "map header" auto
+      "map toolbar" minmax(10rem, 1fr)
+      / minmax(0, 1fr) 14rem;
+  }
+
+  .page:has(.damage) { grid-template-rows: min-content auto minmax(10rem, 1fr); }
+  .top { display: contents; }
+  .damage { grid-area: damage; }
+  main { grid-area: map; }
+  header { grid-area: header; flex-wrap: wrap; padding: 0.4rem 0.4rem 0; border: 0; border-left: 2px solid var(--ink); }
+  .logo { display: none; }
+  h1 { flex-basis: 100%; font-size: 0.78rem; text-align: center; }
+  h1 + button { flex: 1; }
 }

@@ -16,7 +16,7 @@ var popup: Popup? = none
 
 view Page() {
   <div class="page light" on.keydown={commands.press(event)}>
-    <div>
+    <div class="top">
       <Header/>
       if save.is_salvaged {
         <p class="damage" role="alert">"Some of your saved progress couldn't be read."</p>

@@ -157,3 +157,27 @@ test "each series can be reached from the calendar on the narrowest phone" {
     expect title_of(tab) == "{series.label} 1"
   }
 }
+
+test "on a phone held sideways, the map is drawn 280 pixels high, and every button is in view" {
+  set_time_limit(120s)
+  tab = open_phone(1, 760)
+  tab.resize(760, 360)
+  is_damaged = each(false, true)
+  if is_damaged { tab.store(:unsent, "travels", "[") }
+  tab.visit(if is_damaged { "/?visit=large-tricky-999" } else { "/?day=31" })
+  tab.set_frame_rate(1)
+  expect tab.is_visible(css(".damage")) == is_damaged
+
+  // A box that's high enough could be too narrow, so this measures the houses themselves.
+  yards = tab.bounding_boxes(css(".yard"))
+  expect yards.any(top => yards.any(bottom => bottom.y + bottom.height - top.y >= 280.0))
+  for bar in tab.bounding_boxes(css("header, footer, .damage")) {
+    expect not yards.any(yard => yard.overlaps(bar))
+  }
+
+  expect_in_view(tab, ".yard, button, footer p", 760, 360)
+  tab.tap("Send the baskets")
+  wait(4s)
+  expect tab.is_visible("Back to the plan")
+  expect_in_view(tab, ".yard, button, footer p", 760, 360)
+}

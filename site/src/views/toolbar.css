@@ -37,11 +37,27 @@ button { min-height: 2.75rem; white-space: nowrap; }
   .primary { flex: 1; }
 }
 
-@media (width < 44rem), (width < 62rem) and (orientation: landscape) {
+@media (width < 44rem), (width < 62rem) and (orientation: landscape), (height < 30rem) and (aspect-ratio >= 7 / 4) {
   p { font-size: 0.85rem; }
   .wordy { position: absolute; clip-path: inset(50%); }
 }
 
 @media (width < 24rem) {
   .primary { min-width: 0; padding: 0 0.5rem; line-height: 1.1; white-space: normal; }
+}
+
+/* It's beside the map, where app.css leaves a place for it at the same sizes. */
+@media (height < 30rem) and (aspect-ratio >= 7 / 4) {
+  footer {
+    grid-area: toolbar;
+    grid-template: minmax(0, 1fr) auto / auto minmax(0, 1fr);
+    column-gap: 0.4rem;
+    padding: 0.4rem;
+    border: 0;
+    border-left: 2px solid var(--ink);
+  }
+
+  .buttons { grid-column: span 2; flex-wrap: wrap; }
+  button { flex: 1; }
+  .primary { flex-basis: 100%; }
 }

@@ -21,7 +21,7 @@ fn ribbons(tab: BrowserTab) -> Text {
   words
 }
 
-fn open_day(tab: BrowserTab, day: Int) {
+pub fn open_day(tab: BrowserTab, day: Int) {
   tab.click(css("h1 + button"))
   tab.click(css(".day:nth-child({day})"))
 }
@@ -69,7 +69,7 @@ test "opening the page saves nothing" {
   expect tab.stored_keys(:unsent).is_empty()
 }
 
-const message = "Some of your saved progress couldn't be read."
+pub const message = "Some of your saved progress couldn't be read."
 
 // August 2's first arrow has only one stop, and there's no day 40.
 const damaged_save = `{"entries":[[1,{"arrows":[],"fewest_left_out":0}],[2,{"arrows":[{"stops":[0]},{"stops":[0,2]}],"fewest_left_out":0}]],"latest_day":40}`

@@ -4,6 +4,8 @@ import threading, time
 
 CHROMIUM = os.environ.get("CHROME") or os.environ.get("CHROME_PATH") or shutil.which("chromium")
 
+SERIES = "small_gentle small_tricky medium_gentle medium_tricky large_gentle large_tricky".split()
+
 TITLE = "document.querySelector('header button')?.textContent"
 RIBBONS = "document.querySelector('dialog header p')?.textContent"
 ARROWS = "[...document.querySelectorAll('.gift')].map(it => it.dataset.stops).sort().join(' ')"

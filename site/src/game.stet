@@ -29,9 +29,7 @@ pub live is_planning = @phase == :planning
 pub live is_won = @phase == :delivered and left_out(@plan).is_empty()
 
 // Saved arrows are drawn afresh, so they're held to the same rules as new ones.
-fn saved_plan() -> Plan {
-  @puzzle.blank_plan().adding(save.arrows_in(@here))
-}
+fn saved_plan() -> Plan { @puzzle.blank_plan().adding(save.arrows_in(@here)) }
 
 // The save may have been changed by another tab, or have come back after a crash.
 pub fn follow_save() {
@@ -51,8 +49,8 @@ pub fn open(chosen: Neighborhood) {
   load_plan()
 }
 
-// Nothing else changes arrows. A save replaces all of the neighborhood's, so this first takes in any
-// that the tab hasn't heard of. `move` returns what to say, or none if there was nothing to do.
+// Nothing else changes arrows. A save replaces all of the neighborhood's, so this first takes in
+// any that the tab hasn't heard of. `move` returns what to say, or none if there was nothing to do.
 fn make_move(move: fn() -> Text?) {
   save.read_again()
   news = move() else return

@@ -52,14 +52,28 @@ spec fn has_ribbon(entries: [json.Node], day: Int) -> Bool {
 }
 
 pub fn travels_in(text: Str) -> Travels {
+  claim match json.try_decode<Travels>(text) {
+    some(whole) => result == whole
+    none => result.is_salvaged
+  }
+
   if json.try_decode<Travels>(text) is some(whole) { return whole }
   doc = json.parse_with(text, leniently) catch _ { return Travels { is_salvaged: true } }
   Travels {
-    won: Set.of(items_in(doc.at("won")).filter_map(visit_in)),
+    won: wins_among(items_in(doc.at("won"))),
     stays: items_in(doc.at("stays")).filter_map(stay_in),
     latest: visit_in(doc.at("latest")),
     is_salvaged: true,
   }
+}
+
+fn wins_among(items: [json.Node]) -> Set<Visit> {
+  // A win that can be read is never lost, and none is made up.
+  claim every visit: Visit {
+    result.has(visit) == (any item in items { visit_in(item) == visit })
+  }
+
+  Set.of(items.filter_map(visit_in))
 }
 
 fn visit_in(item: json.Node) -> Visit? { json.try_decode<Visit>(item.json()) }

@@ -4,6 +4,9 @@ import ../rules/arrow { Arrow }
 import ../rules/plan { Plan }
 import ../rules/search { open_gifts }
 import ../rules/town { Town }
+import ./answers {
+  every_win_includes_every_house, every_win_takes_a_choice, has_every_win, has_one_answer,
+}
 
 // A beginner sees when a house has just one neighbor to give to or to get from. An expert also sees
 // when an arrow would spoil every one of some house's choices.
@@ -17,6 +20,8 @@ pub table Level | skill: Skill {
 
 // A town that a beginner gets more than halfway through, but can't finish, is of neither level.
 pub fn level_of(town: Town) -> Level? {
+  claim result is none or has_one_answer(town)
+
   settled = settled_count(town, :beginner)
   if settled == town.houses.size { return :gentle }
   if 2 * settled <= town.houses.size and can_reason_out(town, :expert) { :tricky } else { none }
@@ -24,22 +29,52 @@ pub fn level_of(town: Town) -> Level? {
 
 // Whether someone with this skill can settle who gives to whom.
 pub fn can_reason_out(town: Town, skill: Skill) -> Bool {
+  claim if result { has_one_answer(town) }
+
   settled_count(town, skill) == town.houses.size
 }
 
 // How many pairs of giver and receiver someone with this skill can settle.
 fn settled_count(town: Town, skill: Skill) -> Int {
+  claim if result == town.houses.size { has_one_answer(town) }
+
+  proof every_win_includes_every_house(town)
   gifts = gifts_left(town, skill)
-  town.house_spots().count(house => is_one_pair(gifts.filter(gift => gift.giver() == house)))
+  count =
+    town.house_spots().count(house => is_one_pair(gifts.filter(gift => gift.giver() == house)))
+  prove every a in gifts {
+    every b in gifts {
+      if count == town.houses.size and town.is_house(a.giver()) and a.giver() == b.giver() {
+        a.receiver() == b.receiver()
+      }
+    }
+  } by {
+    if count == town.houses.size and town.is_house(a.giver()) {
+      prove town.house_spots()[a.giver()] == a.giver()
+      prove is_one_pair(gifts.filter(gift => gift.giver() == a.giver()))
+    }
+  }
+
+  count
 }
 
 // The wanted gifts that someone with this skill can't rule out.
 fn gifts_left(town: Town, skill: Skill) -> List<Arrow> {
+  claim has_every_win(result, town)
+
+  proof every_win_includes_every_house(town)
   var gifts = open_gifts(Plan(town))
   loop {
+    invariant has_every_win(gifts, town)
+
     size_before = gifts.size
     for house in town.house_spots() {
+      invariant has_every_win(gifts, town)
+
+      proof every_win_takes_a_choice(house, gifts, town)
       protect(gifts.filter(gift => gift.giver() == house), edit gifts, skill)
+      prove has_every_win(gifts, town)
+      proof every_win_takes_a_choice(house, gifts, town)
       protect(gifts.filter(gift => gift.receiver() == house), edit gifts, skill)
     }
 
@@ -49,6 +84,12 @@ fn gifts_left(town: Town, skill: Skill) -> List<Arrow> {
 
 // One of `choices` has to be drawn, so this rules out any other gift that clashes with them all.
 fn protect(choices: [Arrow], edit gifts: List<Arrow>, skill: Skill) {
+  claim every plan: Plan {
+    if plan.arrows.any(it => choices.has(it)) and plan.arrows.all(it => (old gifts).has(it)) {
+      plan.arrows.all(it => gifts.has(it))
+    }
+  }
+
   if skill == :beginner and not is_one_pair(choices) { return }
   gifts.retain(gift => choices.any(choice => choice == gift or not choice.clashes(gift)))
 }

@@ -1,6 +1,7 @@
 // The neighborhoods that can be visited, in a series for each size and level.
 import json { Json }
 import random { Rng }
+import ./answers { has_one_answer }
 import ./planting { Recipe, plant }
 import ./puzzle { Puzzle }
 import ./reasoning { Level, level_of }
@@ -34,7 +35,7 @@ pub fn Visit.from_slug(text: Str) -> Visit? {
   Series.all.map(series => Visit { series, number }).first_where(visit => visit.slug() == text)
 }
 
-// They have 8, 12 and 16 houses. With any more crossings, some would take seconds to make.
+// They have 8, 12 and 16 houses. With more crossings, some large ones would take seconds to make.
 fn recipes_for(scale: Scale) -> List<Recipe> {
   match scale {
     :small => [
@@ -79,6 +80,8 @@ fn passed_over(series: Series) -> List<Int> {
 }
 
 pub fn Visit.puzzle(self) -> Puzzle {
+  claim has_one_answer(result.solution.town)
+
   var rng = random.stream(@series.seed, @number)
   recipes = recipes_for(@series.scale)
   recipe = recipes[rng.below(recipes.size)]

@@ -69,8 +69,22 @@ pub fn walks_from(town: Town, start: Spot) -> List<List<Spot>> {
 
 // Every arrow that fits the town, wanted or not, with each house's shortest first.
 pub fn all_arrows(town: Town) -> List<Arrow> {
+  claim every route: Arrow {
+    if keeps_to_the_paths(route, town) { result.has(route) }
+  }
+
   walks = town.house_spots().flat_map(house => walks_from(town, house))
-  walks.map(stops => Arrow { stops }).filter(arrow => town.is_house(arrow.receiver()))
+  arrows = walks.map(stops => Arrow { stops })
+  prove every route: Arrow {
+    if keeps_to_the_paths(route, town) { arrows.has(route) }
+  } by {
+    if keeps_to_the_paths(route, town) {
+      prove town.house_spots()[route.giver()] == route.giver()
+      prove walks.has(route.stops)
+    }
+  }
+
+  arrows.filter(arrow => town.is_house(arrow.receiver()))
 }
 
 // Whether a gift is wanted, and would replace none of the plan's arrows.
@@ -81,6 +95,9 @@ pub spec fn is_open(gift: Arrow, plan: Plan) -> Bool {
 // The wanted gifts that could be drawn without disturbing the plan.
 pub fn open_gifts(plan: Plan) -> List<Arrow> {
   claim every gift in result { is_open(gift, plan) }
+  claim every gift: Arrow {
+    if keeps_to_the_paths(gift, plan.town) and is_open(gift, plan) { result.has(gift) }
+  }
 
   all_arrows(plan.town).filter(gift => {
     gift.is_wanted(plan.town) and not plan.arrows.any(drawn => drawn.clashes(gift))

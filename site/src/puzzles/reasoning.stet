@@ -69,11 +69,8 @@ fn gifts_left(town: Town, skill: Skill) -> List<Arrow> {
 
     size_before = gifts.size
     for house in town.house_spots() {
-      invariant has_every_win(gifts, town)
-
       proof every_win_takes_a_choice(house, gifts, town)
       protect(gifts.filter(gift => gift.giver() == house), edit gifts, skill)
-      prove has_every_win(gifts, town)
       proof every_win_takes_a_choice(house, gifts, town)
       protect(gifts.filter(gift => gift.receiver() == house), edit gifts, skill)
     }

@@ -78,10 +78,7 @@ pub fn all_arrows(town: Town) -> List<Arrow> {
   prove every route: Arrow {
     if keeps_to_the_paths(route, town) { arrows.has(route) }
   } by {
-    if keeps_to_the_paths(route, town) {
-      prove town.house_spots()[route.giver()] == route.giver()
-      prove walks.has(route.stops)
-    }
+    if keeps_to_the_paths(route, town) { prove town.house_spots()[route.giver()] == route.giver() }
   }
 
   arrows.filter(arrow => town.is_house(arrow.receiver()))

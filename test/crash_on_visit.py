@@ -67,4 +67,24 @@ def the_last_win_of_all_outlasts_a_crash_and_a_slow_disk(profile):
         tab.expect(WINS, "999,999,999,999,999,999")
 
 
-run_tests(a_visit_outlasts_a_crash, the_last_win_of_all_outlasts_a_crash_and_a_slow_disk)
+def playing_august_takes_no_win_that_is_slow_to_come_back(profile):
+    with killed_afterward(profile) as tab:
+        tab.visit("/?visit=small-gentle-1")
+        win_by_hints(tab)
+        time.sleep(2)
+
+    with killed_afterward(profile) as tab:
+        tab.call("Page.enable")
+        tab.call("Page.addScriptToEvaluateOnNewDocument", source=SLOW_DISK)
+        tab.visit("/?day=2")
+        tab.type("ac s")
+        tab.run("resume()")
+        tab.click("August 2")
+        tab.expect(WINS, "1,0,0,0,0,0")
+
+
+run_tests(
+    a_visit_outlasts_a_crash,
+    the_last_win_of_all_outlasts_a_crash_and_a_slow_disk,
+    playing_august_takes_no_win_that_is_slow_to_come_back,
+)

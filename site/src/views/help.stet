@@ -54,7 +54,7 @@ pub view Help(on.close) {
       </li>
       <li>
         <b>"In a Tricky one, "</b>
-        "that gets you halfway at most. Then look ahead, and rule out any arrow that would leave another house no way to give, or no way to get."
+        "that gets you halfway at most. Then look ahead, and rule out any arrow that would leave some house no way to give, or no way to get."
       </li>
     </ul>
     <details>

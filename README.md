@@ -50,7 +50,7 @@ The browser remembers each day's arrows and best outcome, each visit's win, and 
 ## Limits
 
 - There's one save for the whole month and one for all the visits, so two tabs that save at the same instant may lose that instant's change, even in different neighborhoods.
-- A visit's puzzle is made as it opens. The slowest, Large Tricky 274, took about a second in a desktop's Chromium. None has been timed on a phone.
+- A visit's puzzle is made as it opens. The slowest, which are in Large Tricky, took up to 1.2 seconds in a desktop's Chromium. None has been timed on a phone.
 - It can't be played with a screen reader. Houses, crossings and remarks have words, but the arrows on the map and a hint's route don't.
 - After a crash, the progress that comes back replaces any move that was made in the moment before it appeared.
 

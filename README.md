@@ -35,6 +35,7 @@ The other rules:
 
 - **The levels** rest on two ways of ruling out arrows. An *only-choice step* settles a pair when a house has just one neighbor left to give to or get from, and rules out other pairs' arrows that clash with all of its routes. A *look ahead* rules out an arrow that would leave some other house no way to give or to get, and the arrow's own receiver has to be able to give, and its giver to get. Only-choice steps settle every pair of a Gentle neighborhood. They settle at most half of a Tricky one's, and both ways together settle the rest.
 - **Choosing a series** opens its lowest number that isn't won, or 1 if all are. After a win, the main button leads to the next that isn't won, going round from 999 to 1, if there is one. A win counts once in its series, and never as a ribbon.
+- **During a visit,** the calendar opens with its series in view.
 - **An address** such as `?visit=large-tricky-7` gives everyone the same puzzle, in later builds too. It beats a day in the same address. Any other spelling, even `large-tricky-07`, is ignored. With no day or visit, the page opens the one that was last opened.
 
 ## What's saved
@@ -43,9 +44,26 @@ The browser remembers each day's arrows and best outcome, each visit's win, and 
 
 - **A visit's arrows** are kept for the 20 visits where the player most recently made a move, even one that left the map empty. An older visit opens empty. August's arrows don't count toward the 20, and are never dropped.
 - **A crash** loses nothing that was drawn, erased or won two seconds or more before it. That may take a moment to appear, and an address with no day or visit then goes on to the last one opened. Opening the page saves nothing, so a day or visit that the page is loaded at counts as the last one opened only after a move there.
-- **An earlier build's save** carries over by itself. Once this build has saved August, only its best outcomes still count, so its arrows never come back, and a ribbon that's won in an old tab is kept. An earlier build doesn't see later progress. The build just before visits shares August's save with this one, and no earlier build can see or change a visit.
+- **An earlier build's save** carries over by itself. Once this build has saved August, only its best outcomes still count, so its arrows never come back, and a ribbon that's won in an old tab is kept, until a file is loaded. An earlier build doesn't see later progress. The build just before visits shares August's save with this one, and no earlier build can see or change a visit.
 - **In a damaged save,** each best outcome, each visit's win, each arrow and the last day or visit opened is kept or dropped on its own. August and the visits each have a text. If one can't be read at all, just that part starts afresh, apart from any outcomes in an earlier build's save. Before it saves over a damaged text, the page copies it to the key `diary.unread` or `travels.unread`, in the storage area where it was found.
 - **"Some of your saved progress couldn't be read"** shows above the map until the next move, after a reload too. A move is to draw, erase, clear, undo, redo or send, and not to open a day or a visit, or to ask for a hint. An arrow that can be read, but breaks the map's rules, is left off without that message.
+
+## Carrying progress to another browser
+
+The calendar's **Save to a file** downloads `zucchini-progress.json`, which later builds can load too. It holds each day's arrows and best outcome, the visits' wins, the arrows that are kept for visits, in their order of play, and the day or visit that's open in that tab. **Load from a file** puts that in place of the browser's progress, apart from the visits' wins.
+
+These must always hold:
+
+- Everything that was saved to a file is there after it's loaded.
+- Saving to a file, or choosing one that's refused, changes no progress.
+
+The other rules:
+
+- **A visit's win outlasts a load.** The file's wins are added to the browser's, since nothing may take one away. The arrows that won it go, unless the file has them.
+- **August becomes just what the file says,** so a ribbon that the file doesn't have is lost, and Undo can't bring it back. That goes for the outcomes in an earlier build's save too, though any that an old tab improves afterward count.
+- **After a load,** the calendar closes, and the page opens the file's day or visit with nothing to undo. Any message about a damaged save goes, and the damaged text is copied as usual. Other tabs follow, each in its own neighborhood, and a load outlasts a crash as a move does.
+- **A file is refused whole** if it isn't a saved game, or has any part that can't be read, such as an unknown name or a day that doesn't exist. As in the browser's save, an arrow that can be read, but breaks the map's rules, is just left off.
+- **Just after a crash,** saving and loading wait for the progress to come back.
 
 ## Limits
 

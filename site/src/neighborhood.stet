@@ -1,10 +1,12 @@
 // Which neighborhood is being played, and what it's called.
+import json { Json }
 import ./puzzles/august { Day, puzzle_for }
 import ./puzzles/puzzle { Puzzle }
 import ./puzzles/series { Visit }
 import ./remarks
 
 pub type Neighborhood = day(Day) | visit(Visit)
+Neighborhood is Json
 
 pub fn Neighborhood.title(self) -> Text {
   match self {

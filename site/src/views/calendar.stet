@@ -5,6 +5,7 @@ import ../game
 import ../puzzles/august { Day, last_day, recipe_for }
 import ../puzzles/series { Series }
 import ../save
+import ./files { FileButtons }
 import ./prize { Ribbon }
 import ./produce { Zucchini }
 
@@ -44,6 +45,8 @@ pub view Calendar(on.close) {
         />
       }
     </div>
+    <h3>"Carry your progress to another browser"</h3>
+    <FileButtons/>
   </dialog.Dialog>
 }
 

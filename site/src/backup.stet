@@ -26,3 +26,14 @@ pub fn file_text(diary: Diary, travels: Travels, open: Neighborhood) -> Text {
 pub fn backup_in(text: Str) -> Backup? {
   json.decode_strict<Backup>(text) catch _ { none }
 }
+
+pub fn Backup.diary(self) -> Diary {
+  var diary = Diary {}
+  for day, entry in @days { diary.entries[day] = entry }
+  diary
+}
+
+// Nothing may take a visit's win away, so those that the browser has are kept.
+pub fn Backup.travels(self, already_won: Set<Visit>) -> Travels {
+  Travels { won: Set.of(already_won.keys() + @won.keys()), stays: @stays }
+}

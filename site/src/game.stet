@@ -1,6 +1,7 @@
 // The state of the game, and everything that changes it.
 import extra/undo as steps
 import ./address
+import ./backup { Backup }
 import ./gestures
 import ./hints { Hint, hint_for }
 import ./neighborhood { Neighborhood }
@@ -49,7 +50,14 @@ pub fn open(chosen: Neighborhood) {
   load_plan()
 }
 
-// Nothing else changes arrows. A save replaces all of the neighborhood's, so this first takes in
+pub fn carry_on_from(backup: Backup) {
+  save.restore(backup)
+  address.go_to(backup.open)
+  open(backup.open)
+  @remark = "Your progress is loaded."
+}
+
+// No other play changes arrows. A save replaces all of the neighborhood's, so this first takes in
 // any that the tab hasn't heard of. `move` returns what to say, or none if there was nothing to do.
 fn make_move(move: fn() -> Text?) {
   save.read_again()

@@ -3,6 +3,7 @@
 import json
 import page
 import storage
+import ./backup { Backup }
 import ./diary { Diary }
 import ./game
 import ./neighborhood { Neighborhood }
@@ -90,6 +91,11 @@ pub fn note_outcome(here: Neighborhood, arrows: [Arrow], left_out: Size) {
     :day(day) => note_move_on_day(day, it => it.note_outcome(day, left_out))
     :visit(visit) => note_move_on_visit(visit, arrows, is_win: left_out == 0)
   }
+}
+
+pub fn restore(backup: Backup) {
+  change_diary(it => it = backup.diary())
+  change_travels(it => it = backup.travels(it.won))
 }
 
 // A move writes to the other save only if it must, since another tab may be writing there.

@@ -46,7 +46,7 @@ pub view Calendar(on.close) {
       }
     </div>
     <h3>"Carry your progress to another browser"</h3>
-    <FileButtons/>
+    <FileButtons on.load={on.close()}/>
   </dialog.Dialog>
 }
 

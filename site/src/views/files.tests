@@ -1,8 +1,10 @@
 // Saving to a file, and loading from one. What a crash leaves is tested in test/crash_and_files.py.
 import test_tabs { BrowserTab, TabStorageArea, css, open_tab }
 import ../backup { Backup, backup_in }
-import ../player { drawn, type_initials }
+import ../player { counts, drawn, title_of, type_initials }
 import ../rules/sample { arrows }
+import ../save { message, open_day }
+import ../visits { win }
 
 with test_tabs
 
@@ -15,6 +17,21 @@ fn save_file(tab: BrowserTab) -> Text {
   [file] = tab.downloads()[count..] else panic("there should be one download")
   expect file.name == "zucchini-progress.json"
   file.text()
+}
+
+fn choose_file(tab: BrowserTab, contents: [u8]) {
+  tab.add_file("zucchini-progress.json", "application/json", contents)
+  tab.type(css("input[type=file]"), "zucchini-progress.json")
+}
+
+const loaded = "Your progress is loaded."
+const refused = "That file couldn't be read."
+
+fn load_file(tab: BrowserTab, text: Str) {
+  tab.click(css("h1 + button"))
+  choose_file(tab, text)
+  expect tab.is_visible(loaded) and tab.count(css("dialog")) == 0
+  expect tab.is_disabled("Undo") and tab.is_disabled("Redo")
 }
 
 fn read_back(text: Str) -> Backup { backup_in(text) else panic("the file can't be read") }
@@ -55,4 +72,94 @@ test "the file has a move that the browser had no room for, and Undo still takes
   expect read_back(save_file(tab)).days.get(2)?.arrows == arrows("02")
   tab.click("Undo")
   expect drawn(tab) == ""
+}
+
+// Plays in a browser of its own, and returns the file that's saved there.
+fn well_played_file() -> Text {
+  tab = open_tab("/?day=1", browser: "old phone")
+  type_initials(tab, "ae ec ca bf fd db s")
+  open_day(tab, 2)
+  type_initials(tab, "ac s")
+  for number in 1..=2 { win(tab, "small-gentle-{number}") }
+  tab.visit("/?visit=large-tricky-7")
+  type_initials(tab, "ea")
+  save_file(tab)
+}
+
+fn drawn_at(tab: BrowserTab, query: Str) -> Text {
+  tab.visit("/?{query}")
+  drawn(tab)
+}
+
+test "a file's progress takes the place of the browser's, and outlasts a reload" {
+  set_time_limit(120s)
+  tab = open_tab("/?day=2")
+  if each(false, true) {
+    type_initials(tab, "ca")
+    open_day(tab, 3)
+    type_initials(tab, "ac")
+    expect drawn(tab) == "0-2"
+  }
+
+  load_file(tab, well_played_file())
+  for _ in 0..2 {
+    expect tab.address() == "/?visit=large-tricky-7" and title_of(tab) == "Large Tricky 7"
+    expect tab.count(css(".gift")) == 1
+      and drawn(tab).starts_with("4-")
+      and drawn(tab).ends_with("-0")
+    expect counts(tab)[..3] == ["1 of 31 ribbons", "2 won", "0 won"]
+    tab.click("Large Tricky 7")
+    expect tab.is_visible("August 2, 6 left out")
+    tab.visit("/")
+  }
+
+  expect drawn_at(tab, "day=1") == "0-6-4 1-6-5 2-0 3-1 4-2 5-3"
+  expect drawn_at(tab, "day=2") == "0-2" and drawn_at(tab, "day=3") == ""
+  for number in 1..=2 {
+    expect drawn_at(tab, "visit=small-gentle-{number}").words().count() == 8
+  }
+}
+
+test "a load keeps the browser's wins of visits, and nothing else" {
+  set_time_limit(120s)
+  other = open_tab("/", browser: "old phone")
+  win(other, "small-gentle-2")
+  win(other, "small-tricky-1")
+  other.visit("/?day=1")
+  other.press("s")
+
+  tab = open_tab("/?day=1")
+  type_initials(tab, "ae ec ca bf fd db s")
+  for number in 1..=2 { win(tab, "small-gentle-{number}") }
+  load_file(tab, save_file(other))
+  tab.visit("/")
+  expect title_of(tab) == "August 1" and drawn(tab) == ""
+  expect drawn_at(tab, "visit=small-gentle-1") == ""
+  expect counts(tab)[..3] == ["0 of 31 ribbons", "2 won", "1 won"]
+}
+
+test "a file that's refused changes nothing, and the calendar says so" {
+  set_time_limit(120s)
+  file = well_played_file()
+  tab = open_tab("/?day=2")
+  type_initials(tab, "ac")
+  stored = storage_of(tab)
+  picture: List<u8> = [0x89, 'P', 'N', 'G', 0x0d, 0x0a, 0x1a, 0x0a, 0, 0, 0, 0x0d]
+  texts = ["", "hello", `{}`, file[..file.size / 2], file.replace("[0,2]", "[0]")]
+  for contents in texts.map(text => concat([text])) + [picture] {
+    tab.click("August 2")
+    expect not tab.is_visible(refused)
+    choose_file(tab, contents)
+    expect tab.texts(css("dialog [role=alert]")) == [refused]
+    tab.click("Close")
+  }
+
+  expect storage_of(tab) == stored and tab.address() == "/?day=2" and drawn(tab) == "0-2"
+  tab.click("Undo")
+  expect drawn(tab) == ""
+
+  tab.click("August 2")
+  choose_file(tab, "hello")
+  choose_file(tab, file)
+  expect tab.is_visible(loaded)
 }

@@ -17,12 +17,12 @@ fn solution(number: Number) -> List<Arrow> {
 }
 
 // Opens that number of Small Gentle, and counts its arrows.
-fn arrows_at(tab: BrowserTab, number: Number) -> Int {
+pub fn arrows_at(tab: BrowserTab, number: Number) -> Int {
   tab.visit("/?visit=small-gentle-{number}")
   tab.count(css(".gift"))
 }
 
-fn draw_first_arrow(tab: BrowserTab, number: Number) {
+pub fn draw_first_arrow(tab: BrowserTab, number: Number) {
   expect arrows_at(tab, number) == 0
   draw_arrows(tab, solution(number)[..1])
 }

@@ -1,9 +1,10 @@
 // Saving to a file, and loading from one. What a crash leaves is tested in test/crash_and_files.py.
-import test_tabs { BrowserTab, TabStorageArea, css, open_tab }
+import test_tabs { BrowserTab, TabStorageArea, css, open_tab, wait }
 import ../backup { Backup, backup_in }
 import ../player { counts, drawn, title_of, type_initials }
 import ../rules/sample { arrows }
 import ../save { message, open_day }
+import ../saved_visits { arrows_at, draw_first_arrow }
 import ../visits { win }
 
 with test_tabs
@@ -162,4 +163,86 @@ test "a file that's refused changes nothing, and the calendar says so" {
   choose_file(tab, "hello")
   choose_file(tab, file)
   expect tab.is_visible(loaded)
+}
+
+test "the visits' arrows keep their order of play" {
+  set_time_limit(5m)
+  other = open_tab("/", browser: "old phone")
+  for number in 1..=20 { draw_first_arrow(other, number) }
+  tab = open_tab("/")
+  load_file(tab, save_file(other))
+  expect title_of(tab) == "Small Gentle 20"
+  draw_first_arrow(tab, 21)
+  expect arrows_at(tab, 1) == 0
+  for number in 2..=21 { expect arrows_at(tab, number) == 1 }
+}
+
+test "two tabs follow a load, and the same file can be loaded again" {
+  (first, second) = (open_tab("/?day=2"), open_tab("/?day=2"))
+  type_initials(first, "ac")
+  file = save_file(first)
+  for _ in 0..2 {
+    first.click("Clear")
+    expect drawn(first) == "" and drawn(second) == ""
+    load_file(first, file)
+    expect drawn(first) == "0-2" and drawn(second) == "0-2"
+  }
+}
+
+test "other tabs stay in their own neighborhoods" {
+  set_time_limit(120s)
+  (on_day, on_visit) = (open_tab("/?day=3"), open_tab("/?visit=small-gentle-1"))
+  type_initials(on_day, "ac")
+  load_file(open_tab("/?day=5"), well_played_file())
+  expect on_day.address() == "/?day=3" and drawn(on_day) == "" and on_day.is_disabled("Undo")
+  expect title_of(on_visit) == "Small Gentle 1" and on_visit.count(css(".gift")) == 8
+}
+
+const plain_file = `{"days":[[2,{"arrows":[{"stops":[0,2]}],"fewest_left_out":6}]],"won":[],"stays":[],"open":{"day":2}}`
+
+test "a load keeps a visit's win that this tab hasn't heard of, even in a damaged save" {
+  tab = open_tab("/")
+  won = `{"won":[{"series":"small_gentle","number":1}` + each("", ",7") + `]}`
+  tab.store(:unsent, "travels", won, is_heard: false)
+  load_file(tab, plain_file)
+  tab.reload()
+  expect counts(tab)[1] == "1 won"
+}
+
+test "a load ends the evening and leaves nothing to undo, even if the arrows are the same" {
+  tab = open_tab("/?day=2")
+  tab.set_frame_rate(2)
+  type_initials(tab, each("ac", "ac ?", "ac s", "ac e"))
+  load_file(tab, plain_file)
+  wait(5s)
+  expect tab.is_visible(loaded) and drawn(tab) == "0-2" and tab.count(css(".hint, .pile")) == 0
+}
+
+test "Back returns from a file's day to the one before" {
+  tab = open_tab("/?day=3")
+  load_file(tab, plain_file)
+  expect tab.address() == "/?day=2"
+  tab.back()
+  expect title_of(tab) == "August 3"
+}
+
+test "a load ends the message about a damaged save, whose text is copied" {
+  (area, key) = each((TabStorageArea.local, "diary"), (:unsent, "diary"), (:unsent, "travels"))
+  tab = open_tab("/")
+  tab.store(area, key, "[")
+  other = open_tab("/?day=3")
+  file = save_file(tab)
+  expect tab.is_visible(message) and other.is_visible(message)
+  load_file(tab, file)
+  expect not tab.is_visible(message) and not other.is_visible(message)
+  tab.reload()
+  expect not tab.is_visible(message) and tab.stored(area, "{key}.unread") == "["
+}
+
+test "a file can be played on when nothing can be saved" {
+  tab = open_tab("/")
+  tab.set_storage_full(true)
+  load_file(tab, plain_file)
+  type_initials(tab, "ef")
+  expect drawn(tab) == "0-2 4-5"
 }

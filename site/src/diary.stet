@@ -84,6 +84,13 @@ pub fn Diary.with_outcomes_of(self, other: Diary) -> Diary {
   diary
 }
 
+// A copy that has just the days whose best outcome isn't what it was.
+pub fn Diary.since(self, before: Diary) -> Diary {
+  var diary = copy self
+  diary.entries.retain((day, entry) => entry.fewest_left_out != before.entry(day).fewest_left_out)
+  diary
+}
+
 pub fn Diary.ribbon_count(self) -> Int {
   // The calendar calls the month won when this is 31.
   claim 0 <= result <= 31

@@ -39,8 +39,11 @@ live away = storage.slot(
   on.outside_change: game.follow_save(),
 )
 
+// The earlier save as it was when a file was last loaded. The file took the place of its outcomes.
+live superseded = storage.slot("superseded", Diary {}, area: :unsent)
+
 // An earlier build's tab may still be open, and win a ribbon.
-pub live progress = @current.value.with_outcomes_of(@earlier.value)
+pub live progress = @current.value.with_outcomes_of(@earlier.value.since(@superseded.value))
 
 pub live visits = @away.value
 pub live is_salvaged = @progress.is_salvaged or @visits.is_salvaged
@@ -56,6 +59,7 @@ pub fn read_again() {
   @earlier.read_again()
   @current.read_again()
   @away.read_again()
+  @superseded.read_again()
 }
 
 // Waits until what a crash took has been put back, which Storage does before it looks for a file.
@@ -94,6 +98,8 @@ pub fn note_outcome(here: Neighborhood, arrows: [Arrow], left_out: Size) {
 }
 
 pub fn restore(backup: Backup) {
+  @earlier.read_again()
+  @superseded.set(@earlier.value)
   change_diary(it => it = backup.diary())
   change_travels(it => it = backup.travels(it.won))
 }

@@ -246,3 +246,18 @@ test "a file can be played on when nothing can be saved" {
   type_initials(tab, "ef")
   expect drawn(tab) == "0-2 4-5"
 }
+
+test "a load replaces an earlier build's outcomes too, but a ribbon that its tab wins later is kept" {
+  tab = open_tab("/")
+  earlier = `{"entries":[[1,{"fewest_left_out":0}],[2,{"fewest_left_out":3}]]}`
+  tab.store(:local, "diary", earlier, is_heard: each(true, false))
+  if each(true, false) { open_day(tab, 3) }
+  load_file(tab, plain_file)
+  expect save_file(tab) == plain_file and tab.stored(:local, "diary") == earlier
+  tab.reload()
+  tab.click("August 2")
+  expect tab.is_visible("0 of 31 ribbons") and tab.is_visible("August 2, 6 left out")
+
+  tab.store(:local, "diary", earlier.replace("3", "0"))
+  expect tab.is_visible("1 of 31 ribbons") and tab.is_visible("August 2, ribbon won")
+}

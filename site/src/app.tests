@@ -181,3 +181,34 @@ test "on a phone held sideways, the map is drawn 280 pixels high, and every butt
   expect tab.is_visible("Back to the plan")
   expect_in_view(tab, ".yard, button, footer p", 760, 360)
 }
+
+// The dialog scrolls, and hides whatever is outside its own box.
+fn shows_in_dialog(tab: BrowserTab, target: Str) -> Bool {
+  (frame, box) = (tab.bounding_box(css("dialog")), tab.bounding_box(target))
+  frame.y <= box.y
+    and box.y + box.height <= frame.y + frame.height
+    and frame.x <= box.x
+    and box.x + box.width <= frame.x + frame.width
+}
+
+test "on a phone, the calendar opens with a visit's series in view, and its buttons can be reached" {
+  set_time_limit(120s)
+  (width, height) = each((760, 360), (320, 600), (568, 320))
+  (slug, label) = each(("large-tricky-7", "Large Tricky"), ("small-gentle-1", "Small Gentle"))
+  tab = open_phone(1, width)
+  tab.resize(width, height)
+  tab.visit("/?visit={slug}")
+  tab.tap(css("h1 + button"))
+  expect_in_view(tab, "dialog", width, height)
+  expect shows_in_dialog(tab, "{label}, 0 won")
+  expect_buttons_fit(tab, width)
+  expect not tab.overflows_horizontally(css("dialog button"))
+
+  tab.add_file("hello.json", "application/json", "hello")
+  tab.type(css("input[type=file]"), "hello.json")
+  expect shows_in_dialog(tab, css("#refusal"))
+  expect shows_in_dialog(tab, "Save to a file") and shows_in_dialog(tab, "Load from a file")
+  tab.tap("Save to a file")
+  tab.tap("Close")
+  expect tab.downloads().size == 1 and tab.count(css("dialog")) == 0
+}

@@ -58,6 +58,7 @@ view SeriesButton(series: Series, on.choose) {
     class="plain series"
     aria-label="{series.label}, {count}"
     aria-current={if is_current { "true" }}
+    autofocus={is_current}
     on.click={on.choose()}
   >
     <b>{series.label}</b>

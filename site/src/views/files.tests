@@ -261,3 +261,9 @@ test "a load replaces an earlier build's outcomes too, but a ribbon that its tab
   tab.store(:local, "diary", earlier.replace("3", "0"))
   expect tab.is_visible("1 of 31 ribbons") and tab.is_visible("August 2, ribbon won")
 }
+
+test "the help mentions both buttons" {
+  tab = open_tab("/")
+  tab.click("How to play")
+  expect tab.has_text(css("dialog"), "Save to a file in the calendar, and then Load from a file")
+}

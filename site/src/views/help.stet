@@ -56,6 +56,10 @@ pub view Help(on.close) {
         <b>"In a Tricky one, "</b>
         "that gets you halfway at most. Then look ahead, and rule out any arrow that would leave some house no way to give, or no way to get."
       </li>
+      <li>
+        <b>"To carry on in another browser, "</b>
+        "choose Save to a file in the calendar, and then Load from a file there. That replaces the browser's arrows and ribbons, but keeps the visits that it has won."
+      </li>
     </ul>
     <details>
       <summary>"Keyboard"</summary>

@@ -8,6 +8,7 @@ SERIES = "small_gentle small_tricky medium_gentle medium_tricky large_gentle lar
 
 TITLE = "document.querySelector('header button')?.textContent"
 RIBBONS = "document.querySelector('dialog header p')?.textContent"
+WINS = "[...document.querySelectorAll('.series small')].map(it => parseInt(it.textContent)).join()"
 ARROWS = "[...document.querySelectorAll('.gift')].map(it => it.dataset.stops).sort().join(' ')"
 
 # Keeps the page from hearing that a database has opened, as if the disk were slow, until `resume()`.
@@ -38,7 +39,7 @@ class Tab:
     """A new tab, driven by the DevTools protocol."""
 
     def __init__(self, browser):
-        self.browser, self.calls, self.session = browser, 0, {}
+        self.browser, self.calls, self.session, self.events = browser, 0, {}, {}
         target = self.call("Target.createTarget", url="about:blank")
         self.session = self.call("Target.attachToTarget", flatten=True, **target)
 
@@ -52,6 +53,7 @@ class Tab:
             if reply.get("id") == self.calls:
                 assert "error" not in reply, reply
                 return reply["result"]
+            self.events[reply.get("method")] = reply.get("params")
 
     def run(self, script):
         reply = self.call("Runtime.evaluate", expression=script)

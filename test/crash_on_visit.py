@@ -1,9 +1,7 @@
 #!/usr/bin/env python3
 """Does for visits what crash.py does for days."""
 import json, time
-from browser import ARROWS, SERIES, SLOW_DISK, TITLE, killed_afterward, run_tests
-
-WINS = "[...document.querySelectorAll('.series small')].map(it => parseInt(it.textContent)).join()"
+from browser import ARROWS, SERIES, SLOW_DISK, TITLE, WINS, killed_afterward, run_tests
 
 
 def win_by_hints(tab):

@@ -1,5 +1,6 @@
 // The Great Zucchini Exchange: draw closed loops of garden gifts, so that nobody gets zucchini.
 import icons { Icon }
+import ./backup { backup_in }
 import ./commands
 import ./game
 import ./save
@@ -9,6 +10,9 @@ import ./views/help { Help, Notice }
 import ./views/prize { Prize }
 import ./views/produce { Zucchini }
 import ./views/toolbar { Toolbar }
+
+// Only a file that has been read whole takes the place of any progress.
+claim before game.carry_on_from(backup) { backup_in returned some(backup) }
 
 type Popup = calendar | help
 

@@ -14,8 +14,19 @@ pub data Backup { days: Map<Day, Entry>, won: Set<Visit>, stays: List<Stay>, ope
 Backup is Json { is_saved = true }
 
 pub fn file_text(diary: Diary, travels: Travels, open: Neighborhood) -> Text {
+  // The file is never refused, and it has everything.
+  claim backup_in(result) is some(backup)
+    and (every day in 1..=31 { backup.days.get(day) == diary.entries.get(day) })
+    and backup.won == travels.won
+    and backup.stays == travels.stays
+    and backup.open == open
+
   var days = Map<Day, Entry>()
   for day in 1..=last_day {
+    invariant every it in 1..=31 {
+      days.get(it) == if it < day { diary.entries.get(it) } else { none }
+    }
+
     if diary.entries.get(day) is some(entry) { days[day] = entry }
   }
 
@@ -28,6 +39,9 @@ pub fn backup_in(text: Str) -> Backup? {
 }
 
 pub fn Backup.diary(self) -> Diary {
+  claim every day in 1..=31 { result.entries.get(day) == @days.get(day) }
+  claim not result.is_salvaged
+
   var diary = Diary {}
   for day, entry in @days { diary.entries[day] = entry }
   diary
@@ -35,5 +49,26 @@ pub fn Backup.diary(self) -> Diary {
 
 // Nothing may take a visit's win away, so those that the browser has are kept.
 pub fn Backup.travels(self, already_won: Set<Visit>) -> Travels {
+  claim every visit: Visit {
+    result.won.has(visit) == (already_won.has(visit) or @won.has(visit))
+  }
+
+  claim result.stays == @stays and not result.is_salvaged
+
   Travels { won: Set.of(already_won.keys() + @won.keys()), stays: @stays }
+}
+
+// `browser` is what the browser that loads the file had.
+pub proof fn all_that_is_saved_is_there_after_a_load(
+  diary: Diary,
+  travels: Travels,
+  open: Neighborhood,
+  browser: Travels,
+) {
+  claim backup_in(file_text(diary, travels, open)) is some(backup)
+    and (every day in 1..=31 { backup.diary().entry(day) == diary.entry(day) })
+    and (every visit: Visit {
+      backup.travels(browser.won).arrows_in(visit) == travels.arrows_in(visit)
+        and (if travels.won.has(visit) { backup.travels(browser.won).won.has(visit) })
+    })
 }

@@ -86,6 +86,14 @@ pub fn Diary.with_outcomes_of(self, other: Diary) -> Diary {
 
 // A copy that has just the days whose best outcome isn't what it was.
 pub fn Diary.since(self, before: Diary) -> Diary {
+  claim every day in 1..=31 {
+    if @entry(day).fewest_left_out == before.entry(day).fewest_left_out {
+      result.entry(day).fewest_left_out is none
+    } else {
+      result.entry(day).fewest_left_out == @entry(day).fewest_left_out
+    }
+  }
+
   var diary = copy self
   diary.entries.retain((day, entry) => entry.fewest_left_out != before.entry(day).fewest_left_out)
   diary

@@ -11,16 +11,9 @@ pub view FileButtons(on.load) {
     restart if running
 
     @is_refused = false
-    text = await Files.read_text(file)
-    backup = backup_in(text else "") else {
-      @is_refused = true
-      return Window.scroll_into_view("refusal")
-    }
-
-    // What a crash took would otherwise come back over the file's progress.
-    await save.wait_for_recovery()
-    game.carry_on_from(backup)
-    await on.load()
+    if await load_from(file) { return await on.load() }
+    @is_refused = true
+    Window.scroll_into_view("refusal")
   }
 
   <div class="files">
@@ -41,8 +34,23 @@ pub view FileButtons(on.load) {
 action save_to_file() {
   skip if running
 
+  claim never uses Storage.set
+
   await save.wait_for_recovery()
   save.read_again()
   text = file_text(save.progress, save.visits, game.here)
   Files.download(Files.from_bytes(file_name, "application/json", text))
+}
+
+// Returns false if the file is refused.
+fn load_from(file: File) -> Bool {
+  claim never uses Storage.set except [game.carry_on_from]
+
+  text = await Files.read_text(file) else return false
+  backup = backup_in(text) else return false
+
+  // What a crash took would otherwise come back over the file's progress.
+  await save.wait_for_recovery()
+  game.carry_on_from(backup)
+  true
 }

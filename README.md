@@ -60,10 +60,12 @@ These must always hold:
 The other rules:
 
 - **A visit's win outlasts a load.** The file's wins are added to the browser's, since nothing may take one away. The arrows that won it go, unless the file has them.
-- **August becomes just what the file says,** so a ribbon that the file doesn't have is lost, and Undo can't bring it back. That goes for the outcomes in an earlier build's save too, though any that an old tab improves afterward count.
+- **August becomes just what the file says,** so a ribbon that the file doesn't have is lost, and Undo can't bring it back. That goes for the outcomes in an earlier build's save too, though any that an old tab improves afterward count. That save isn't changed, and the key `superseded` has a copy of it as it was at the load.
 - **After a load,** the calendar closes, and the page opens the file's day or visit with nothing to undo. Any message about a damaged save goes, and the damaged text is copied as usual. Other tabs follow, each in its own neighborhood, and a load outlasts a crash as a move does.
 - **A file is refused whole** if it isn't a saved game, or has any part that can't be read, such as an unknown name or a day that doesn't exist. As in the browser's save, an arrow that can be read, but breaks the map's rules, is just left off.
 - **Just after a crash,** saving and loading wait for the progress to come back.
+
+**An open question:** should a load keep the browser's ribbons, as it keeps its visits' wins? It doesn't, since the file is to take the place of the browser's progress, and only a visit's win is promised for good.
 
 ## Limits
 
@@ -95,6 +97,9 @@ These are proved, for every neighborhood, plan and save. What it means to keep t
 | Recording a move on a visit takes no win away, and adds that visit's only if it's told that the move won. It keeps that visit's arrows and those of the 19 others with the latest moves, and no more. | travels.stet | That the page records the right things, starting from the newest save, that nothing else changes them, and the counts |
 | The next number to win is the series' next that isn't won, going round from 999, and there's none only if all are won. A series opens at its lowest such number, or else at 1. | travels.stet | The buttons that lead there |
 | A sound save of visits is read whole, and any other is marked as damaged. A damaged list of wins gives just those that can be read. | salvage.stet | Finding the list in the text, reading one win, the arrows, the message and the copy |
+| A file that's saved is never refused. It gives back each day's arrows and best outcome, the visits' arrows in their order, and the day or visit that was open, with no mark of damage. The wins after a load are just the file's and the browser's. | backup.stet | That the page saves the newest progress, stores what's loaded and opens its day or visit, and that later builds read the file |
+| Saving to a file stores nothing in the browser, and nor does choosing one that's refused. | views/files.stet, app.stet | Which files are refused, and that the map and Undo stay as they were |
+| After a load, an earlier save offers just the outcomes that have changed since. | diary.stet | That the page remembers what they were |
 | A hint never suggests an unwanted gift, or one that would replace an arrow if it's drawn by the hint's route, and only asks for an arrow to be erased if it's there. | hints.stet | That there's a hint, that it keeps to the paths, that it helps, and that its reason is true |
 | A generated wish list is in the crops' fixed order, whichever wish the solution meets. | puzzles/planting.stet | The order that's shown |
 
@@ -116,8 +121,9 @@ Everything in the table's last column is only tested, and so are these. The refe
 - On the first two days, random sessions of drawing, erasing, undoing, sending, reloading and changing the day show the same arrows, tally, zucchini and calendar as a plain model.
 - Two tabs keep each other's arrows and ribbons, even if one has missed the other's save, unless both save at the same instant.
 - Each kind of move is still there after Chromium is killed two seconds later, and a win comes back even if the page is played and reloaded first (test/crash.py).
+- A file goes through Chromium's own download and chooser, even with every day and visit won. A load is still there after Chromium is killed two seconds later, and neither button acts before a crash's progress is back (test/crash_and_files.py). Other tabs follow a load.
 - An earlier build's save carries over whole, whether the player first draws, clears, sends or opens a day.
-- The buttons fit screens from 320 pixels wide upright, and from 568 on their side, with a mouse or by touch. On phones from 375 pixels wide, the title takes two lines at most, and Close stays in a dialog's top row. At 760 by 360, the buttons are beside the map, and 16 houses span at least 280 pixels of height.
+- The buttons fit screens from 320 pixels wide upright, and from 568 on their side, with a mouse or by touch. On phones from 375 pixels wide, the title takes two lines at most, and Close stays in a dialog's top row. At 760 by 360, the buttons are beside the map, and 16 houses span at least 280 pixels of height. On a phone either way up, the calendar opens with a visit's series in view.
 
 ## The code
 
@@ -127,8 +133,8 @@ It's all in site/src. Tests and styles are beside the files that they're for, ap
 |-|-|
 | rules/ | Towns, arrows, plans, strokes, trading and the solver |
 | puzzles/ | The generator. Shared addresses and saved arrows depend on it, so a test fails if any day's or visit's puzzle changes |
-| chart, point, hints, remarks, neighborhood, diary, travels, salvage | Geometry, advice, words and what's saved, as plain functions |
+| chart, point, hints, remarks, neighborhood, diary, travels, salvage, backup | Geometry, advice, words and what's saved, as plain functions |
 | game, gestures, commands, address, save | The page's state |
 | app, views/ | The markup and the drawings |
 
-Of Stet's ready-made parts, it uses the look, icons, dialog, shortcuts and extra/undo. It leaves out extra/zoomable, since a drag on the map draws and the whole map is always in view; toasts, since each move's remark and the message about a damaged save have fixed places that don't cover the map; and tooltips, since the toolbar shows its labels except on small screens, which seldom have a pointer to hover with.
+Of Stet's ready-made parts, it uses the look, icons, dialog, shortcuts, the file button of uploads and extra/undo. It leaves out extra/zoomable, since a drag on the map draws and the whole map is always in view; toasts, since each move's remark and the message about a damaged save have fixed places that don't cover the map; and tooltips, since the toolbar shows its labels except on small screens, which seldom have a pointer to hover with.

@@ -60,7 +60,7 @@ These must always hold:
 The other rules:
 
 - **A visit's win outlasts a load.** The file's wins are added to the browser's, since nothing may take one away. The arrows that won it go, unless the file has them.
-- **August becomes just what the file says,** so a ribbon that the file doesn't have is lost, and Undo can't bring it back. That goes for the outcomes in an earlier build's save too, though any that an old tab improves afterward count. That save isn't changed, and the key `superseded` has a copy of it as it was at the load.
+- **August becomes just what the file says,** so a ribbon that the file doesn't have is lost, and Undo can't bring it back. A load isn't part of playing a visit, so it does the same while one is open. That goes for the outcomes in an earlier build's save too, though any that an old tab improves afterward count. That save isn't changed, and the key `superseded` has a copy of it as it was at the load.
 - **After a load,** the calendar closes, and the page opens the file's day or visit with nothing to undo. Any message about a damaged save goes, and the damaged text is copied as usual. Other tabs follow, each in its own neighborhood, and a load outlasts a crash as a move does.
 - **A file is refused whole** if it isn't a saved game, or has any part that can't be read, such as an unknown name or a day that doesn't exist. As in the browser's save, an arrow that can be read, but breaks the map's rules, is just left off.
 - **Just after a crash,** saving and loading wait for the progress to come back.

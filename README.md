@@ -72,47 +72,55 @@ The other rules:
 - There's one save for the whole month and one for all the visits, so two tabs that save at the same instant may lose that instant's change, even in different neighborhoods.
 - A visit's puzzle is made as it opens. The slowest, which are in Large Tricky, took up to 1.2 seconds in a desktop's Chromium. None has been timed on a phone.
 - It can't be played with a screen reader. Houses, crossings and remarks have words, but the arrows on the map and a hint's route don't.
-- After a crash, the progress that comes back replaces any move that was made in the moment before it appeared.
+- After a crash, the progress that comes back should replace any move that was made in the moment before it appeared. **A known bug breaks that:** a move in that moment, or opening another day, can lose the progress for good, ribbons and visits' wins included. REVIEWS.md has the steps.
 
 ## The rules, and how they're kept
 
-These are proved, for every neighborhood, plan and save. What it means to keep to the paths, to clash and to be wanted is written in rules/rulebook.stet, which calls none of the code.
+The rules in these tables are proved, for every neighborhood, plan and save. A plan is the set of arrows on a map. What it means to keep to the paths, to clash and to be wanted is written in rules/rulebook.stet, which calls none of the code.
 
-| Rule | Claims | Where the proof stops |
+The proofs cover the functions that work out each answer. **That the page gives them the right things, shows their answers and gets them safely into the browser's storage is only tested.** So is whatever is in a table's last column.
+
+| Playing | Claims | Only tested |
 |-|-|-|
 | Each house gives at most one basket and receives at most one, and no path is used twice in either direction. | rules/plan.stet | |
-| Every arrow in a plan runs along the paths from one house to another, and through nobody's yard. | rules/plan.stet | Where its line is drawn on the map |
-| A plan accepts any such arrow, alone or among several, and it removes just the arrows that have its giver, its receiver or one of its paths. | rules/plan.stet | Which arrows a gesture means |
-| Choosing two houses never pushes an arrow off its path when a free route joins them. No route between them pushes fewer arrows aside than the one that's taken, or as few with fewer paths. | rules/stroke.stet | That the route taken keeps to the paths, that the search ends, and that the page's taps and keys use it |
+| Every arrow runs along the paths from one house to another, and through nobody's yard. | rules/plan.stet | |
+| Any such arrow can be drawn, alone or among several. It removes just the arrows that have its giver, its receiver or one of its paths. | rules/plan.stet | Which arrows a gesture means |
+| Choosing two houses never pushes an arrow off its path when a free route joins them. No other route pushes fewer arrows aside, or as few with fewer paths. | rules/stroke.stet | That the route taken keeps to the paths, and that the search ends |
 | Erasing removes that house's arrow and no other. | rules/plan.stet | Which arrow a tap is on |
-| Drawing a saved plan's arrows on the same neighborhood brings them all back. | rules/plan.stet | The browser's storage, and that the neighborhood is the same |
-| The gifts that trade are exactly those in closed loops where every receiver wants what arrives. None is counted twice. | rules/trade.stet | The tally and the baskets that are shown |
-| The households left out are exactly those that receive nothing. None is counted twice, and nobody who gives a basket is among them. | rules/trade.stet | The zucchini that are shown |
-| Recording an outcome keeps the day's best and changes nothing else. Recording a day's arrows keeps them, and changes no outcome and no other day's arrows. So neither takes a ribbon away. | diary.stet | That the page records the right things, starting from the newest save |
-| Adding an earlier save's outcomes gives just the ribbons that either save has, and changes no arrow or the last day opened. | diary.stet | Outcomes short of a ribbon, and which save's arrows the page uses |
-| A sound save is read whole, and any other is marked as damaged. A damaged save's entries give just the ribbons that can be read in them. | salvage.stet | Finding the entries in the text, the other parts that are kept, the message and the copy |
-| The count of ribbons is at most 31, and is 31 just when every day has one. | diary.stet | That a smaller count is right |
-| The next day to win is the next one without a ribbon, going round the end of the month. | diary.stet | The button that leads there |
+| The gifts that trade are exactly those in closed loops where every receiver wants what arrives. None is counted twice. | rules/trade.stet | |
+| The households left out are exactly those that receive nothing. None is counted twice, and nobody who gives a basket is among them. | rules/trade.stet | |
+| A hint never suggests an unwanted gift, or asks to erase an arrow that isn't there. Drawing it by the route that it shows replaces no arrow. | hints.stet | That there's a hint, that it keeps to the paths, that it helps, and that its reason is true |
 | In every visit, any two plans that leave nobody out agree on who gives to whom. | puzzles/series.stet, puzzles/answers.stet | That the generator ends |
-| Recording a move on a visit takes no win away, and adds that visit's only if it's told that the move won. It keeps that visit's arrows and those of the 19 others with the latest moves, and no more. | travels.stet | That the page records the right things, starting from the newest save, that nothing else changes them, and the counts |
-| The next number to win is the series' next that isn't won, going round from 999, and there's none only if all are won. A series opens at its lowest such number, or else at 1. | travels.stet | The buttons that lead there |
-| A sound save of visits is read whole, and any other is marked as damaged. A damaged list of wins gives just those that can be read. | salvage.stet | Finding the list in the text, reading one win, the arrows, the message and the copy |
-| A file that's saved is never refused. It gives back each day's arrows and best outcome, the visits' arrows in their order, and the day or visit that was open, with no mark of damage. The wins after a load are just the file's and the browser's. | backup.stet | That the page saves the newest progress, stores what's loaded and opens its day or visit, and that later builds read the file |
-| Saving to a file stores nothing in the browser, and nor does choosing one that's refused. | views/files.stet, app.stet | Which files are refused, and that the map and Undo stay as they were |
-| After a load, an earlier save offers just the outcomes that have changed since. | diary.stet | That the page remembers what they were |
-| A hint never suggests an unwanted gift, or one that would replace an arrow if it's drawn by the hint's route, and only asks for an arrow to be erased if it's there. | hints.stet | That there's a hint, that it keeps to the paths, that it helps, and that its reason is true |
-| A generated wish list is in the crops' fixed order, whichever wish the solution meets. | puzzles/planting.stet | The order that's shown |
+| A wish list is always in the same order of crops, whichever wish the solution meets. | puzzles/planting.stet | |
+
+| Progress | Claims | Only tested |
+|-|-|-|
+| Recording a day's outcome keeps the better of it and the best so far. Recording a day's arrows keeps them. Neither takes a ribbon away, or changes another day. | diary.stet | |
+| The count of ribbons is at most 31, and is 31 just when every day has one. | diary.stet | That a smaller count is right |
+| The next day to win is the next one without a ribbon, going round the end of the month. | diary.stet | |
+| Recording a move on a visit takes no win away, and adds one only if the page says that the move won. Arrows are kept for that visit and the 19 others with the latest moves, and no more. | travels.stet | That nothing else takes a win away, and each series' count |
+| The next number to win is the series' next that isn't won, going round from 999, and there's none only if all are won. A series opens at its lowest number that isn't won, or else at 1. | travels.stet | |
+
+| Saves and files | Claims | Only tested |
+|-|-|-|
+| Drawing a saved plan's arrows on the same neighborhood brings them all back. | rules/plan.stet | That the neighborhood is the same |
+| Carrying over an earlier build's outcomes gives just the ribbons that either save has, and changes no arrow or the last day opened. | diary.stet | Outcomes short of a ribbon, and which save's arrows are used |
+| After a file is loaded, an earlier build's outcome is carried over only if it has changed since the load. | diary.stet | |
+| A save that can be read whole is used as it is, and any other is marked as damaged. A misspelled name isn't noticed: it's skipped, along with any wins that it held. | salvage.stet | The copy of the damaged text |
+| Of the days and visits that are found in a damaged save, just the ribbons and wins that can be read are kept. | salvage.stet | Finding them in the text, reading a visit's name, and the other parts that are kept |
+| A file that this build saves can always be read back. It gives each day's arrows and best outcome, the visits' arrows in their order, and the day or visit that was open, with no mark of damage. The visits' wins after a load are just the file's and the browser's. | backup.stet | That later builds can read it |
+| Making a file stores nothing in the browser. Reading one stores nothing unless it has been read whole. | views/files.stet, app.stet | Which files are refused, that the calendar stores nothing after a refusal, and that the map and Undo stay as they were |
 
 **Every neighborhood has a planted solution that includes all the houses.** That's checked at run time, each time a neighborhood is made, and it's proved that none can exist without passing the check (puzzles/puzzle.stet). That the generator finds one is only tested, for all 31 days and all 5,994 visits.
 
 **Every visit is of the level that it says.** That's checked each time one is made, and isn't proved. The referee agrees on all 5,994.
 
-Everything in the table's last column is only tested, and so are these. The referee (rules/referee.tests) lists every route and every way to win, and shares no code with the game's solver.
+These are only tested too. The referee (rules/referee.tests) lists every route and every way to win, and shares no code with the game's solver.
 
 - All 31 days have the houses, wishes, paths and places in puzzles/published.txt, both from the generator and on the page.
 - Each visit has its size, one answer and its level by the referee, differs from the rest of its series, and is the one that was published (puzzles/published.tests). Its hints are true and win it, from random scribbles, and from an empty map by choosing just their two houses. `stet test` tries numbers 1 to 20 and 999 of each series, and slow/visits.sh all of them.
 - Each visit opens within two seconds (slow/opening.py).
-- Playing a visit leaves August's sound save as it was. A visit's win outlasts playing it again, playing August, losing its arrows, another tab, an earlier build's tab and a crash (test/crash_on_visit.py).
+- Playing a visit leaves August's sound save as it was. A visit's win outlasts playing it again, playing August, losing its arrows, another tab, an earlier build's tab and a crash (test/crash_on_visit.py), but see Limits.
 - Each day has just one answer to who gives to whom, by the referee. Over the month, no place on a wish list is much likelier than another to hold the answer.
 - On each day, the referee can reason out who gives to whom without guessing. How hard the routes are to choose isn't judged.
 - On each day, from random scribbles of every size, following the hints wins, and the referee agrees with all that they say. An arrow that's told to try another route really is in the way.
@@ -120,7 +128,7 @@ Everything in the table's last column is only tested, and so are these. The refe
 - On each day, the solution's arrows can be tapped all along their lines, and a move's remark names every house that it leaves with no arrow. On the first, a touch that isn't finished changes nothing.
 - On the first two days, random sessions of drawing, erasing, undoing, sending, reloading and changing the day show the same arrows, tally, zucchini and calendar as a plain model.
 - Two tabs keep each other's arrows and ribbons, even if one has missed the other's save, unless both save at the same instant.
-- Each kind of move is still there after Chromium is killed two seconds later, and a win comes back even if the page is played and reloaded first (test/crash.py).
+- Each kind of move is still there after Chromium is killed two seconds later. A win comes back if the page is played and then reloaded before it appears (test/crash.py), but not without the reload: see Limits.
 - A file goes through Chromium's own download and chooser, even with every day and visit won. A load is still there after Chromium is killed two seconds later, and neither button acts before a crash's progress is back (test/crash_and_files.py). Other tabs follow a load.
 - An earlier build's save carries over whole, whether the player first draws, clears, sends or opens a day.
 - The buttons fit screens from 320 pixels wide upright, and from 568 on their side, with a mouse or by touch. On phones from 375 pixels wide, the title takes two lines at most, and Close stays in a dialog's top row. At 760 by 360, the buttons are beside the map, and 16 houses span at least 280 pixels of height. On a phone either way up, the calendar opens with a visit's series in view.

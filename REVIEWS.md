@@ -36,3 +36,46 @@ One bug was found. All of this was seen in the built page, in Chromium.
 - **slow/visits.sh** passes on all 5,994 visits.
 
 Nothing was tried on a real phone, or outside Chromium.
+
+## 2027-01-08, a second review, of 45439b7
+
+Two more bugs were found, both smaller than the one above. The code hasn't changed since that review, so its bug and its questions stand. All of this was seen in the built page, in Chromium.
+
+### Bug: a double click in the calendar can erase an arrow
+
+**Input.**
+1. In a new browser, at 1280 by 720, open `?day=6` and type B, D.
+2. Choose August 1 in the calendar.
+3. Open the calendar again, and double-click the middle of August 6's button.
+
+**The right answer** is August 6 with Ben's arrow, as after a single click. The player only chose a day, and README.md says that opening one isn't a move. A double click on "On to August 2" or "Back to the plan" already counts just once.
+
+**The program** opens August 6 with an empty map, says "Ben's arrow is erased.", and saves that. Undo is offered, but after a reload the arrow is gone for good. That happened five times in five, with 0.08 to 0.4 seconds between the clicks.
+
+- A double tap does it too, five times in five: on a touch screen at 390 by 800, use `?day=11` and D, I.
+- With every day solved, it took an arrow from 5 of the 31 days at the first size, and from 6 at the second.
+- The series' buttons do it too. At 1280 by 720, with number 1's answer drawn but not sent, Small Gentle, Small Tricky and Medium Tricky each lost an arrow.
+
+### Bug: the button that dismisses "Your changes couldn't be saved" can barely be read
+
+**Input.** With the site's storage blocked or full, open `?day=2` and draw Ada's arrow to Cy.
+
+**The right answer** is a notice whose button can be read, since it lies over the game's own buttons. At 390 by 700, it covers Undo, Redo, Clear, Hint and the words of Send the baskets.
+
+**The program** draws "Dismiss" in near white on cream (#fcfaf6 on #f1e6c3, a contrast of 1.2 to 1). The button works, and the message itself is clear.
+
+### For the owner to decide
+
+5. **May a visit take several seconds to open on a slow device?** Large Tricky 384 is the slowest, at 1.2 seconds in slow/opening.py. With the processor slowed four and six times, it took 3.8 and 5.9 seconds. README.md promises two seconds, and says that no phone was timed.
+
+### What else was tried
+
+- **The rules, against a separate model:** 1,240 random drags, taps, typed pairs, erasures, undos and redos over all 31 days, by mouse and by touch, at four sizes. The arrows and the tally always agreed, and so did each day's reloaded plan and outcome. No hint took over 0.02 seconds.
+- **Hints on visits:** from 600 random starts on 120 visits, typing each hint's two houses always won, with none of question 2's circles.
+- **Three real earlier builds** (0db7326, acdccea and bfcbc9c), each left open in a tab beside this one, through moves in both, a load and a crash. Nothing was lost, and no old arrow came back.
+- **Storage:** full, cleared under an open tab, without its IndexedDB copy, and damaged before a crash. Also quitting straight after a move, and Back to a cached page after another tab had played. Each did as README.md says, or gave the notice above.
+- **Files** that were renamed, with another ending or none, were loaded. A picture and a folder were refused.
+- **Input and looks:** Caps Lock, the order of Tab, letting go outside the window, turning the screen or sending in the middle of a drag, a scrolled window, dark mode and forced colors.
+- **slow/opening.py** passes on all 5,994 visits.
+
+Nothing was tried on a real phone, or outside Chromium.

@@ -75,6 +75,11 @@ class Tab:
         self.call("Browser.close")
         self.browser.wait(30)
 
+    def kill(self):
+        """Ends all of the browser's processes at once, as a crash does."""
+        os.killpg(self.browser.pid, signal.SIGKILL)
+        self.browser.wait(30)
+
     def press(self, key):
         self.call("Input.dispatchKeyEvent", type="keyDown", key=key)
         self.call("Input.dispatchKeyEvent", type="keyUp", key=key)
@@ -104,6 +109,19 @@ def killed_afterward(profile):
         finally:
             if browser.poll() is None:
                 os.killpg(browser.pid, signal.SIGKILL)
+
+
+@contextlib.contextmanager
+def waiting_after(crashed, address):
+    """Opens the page on a slow disk, in a copy of a profile. Gives the tab and the copy."""
+    with tempfile.TemporaryDirectory(ignore_cleanup_errors=True) as profile:
+        shutil.copytree(crashed, profile, symlinks=True, dirs_exist_ok=True)
+        with killed_afterward(profile) as tab:
+            tab.call("Page.enable")
+            slow = tab.call("Page.addScriptToEvaluateOnNewDocument", source=SLOW_DISK)
+            tab.visit(address)
+            tab.call("Page.removeScriptToEvaluateOnNewDocument", **slow)
+            yield tab, profile
 
 
 def run_tests(*tests):

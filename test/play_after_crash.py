@@ -1,0 +1,72 @@
+#!/usr/bin/env python3
+"""Plays in the moment after a crash, before the progress is back."""
+import time
+from browser import ARROWS, RIBBONS, TITLE, WINS, killed_afterward, run_tests, waiting_after
+
+# An address, the keys that win there, their arrows, and what the calendar then says.
+VISIT = (
+    "/?visit=small-gentle-1",
+    "ad de ba gc cb hf eg fh",
+    "0-3 1-0 2-1 3-4 4-6 5-9-7 6-8-9-2 7-5",
+    (WINS, "1,0,0,0,0,0"),
+)
+DAY = ("/?day=1", "ae ec ca bf fd db", "0-6-4 1-6-5 2-0 3-1 4-2 5-3", (RIBBONS, "1 of 31 ribbons"))
+
+
+def win_and_crash(profile, address, keys, arrows, _):
+    with killed_afterward(profile) as tab:
+        tab.visit(address)
+        tab.press("s")
+        # Chromium writes a site's first save to disk after five seconds, and the next much later.
+        time.sleep(7)
+        tab.visit(address)
+        tab.type(keys)
+        tab.expect(ARROWS, arrows)
+        tab.press("s")
+        time.sleep(5)
+
+
+def expect_win(tab, arrows, count):
+    tab.expect(ARROWS, arrows)
+    tab.click(tab.run(TITLE))
+    tab.expect(*count)
+
+
+def expect_a_move_there_to_cost_nothing(crashed, address, _, arrows, count):
+    with waiting_after(crashed, address) as (tab, _):
+        assert tab.run(ARROWS) == "", "the crash took nothing"
+        tab.type("ab")
+        tab.run("resume()")
+        expect_win(tab, arrows, count)
+        tab.visit(address)
+        expect_win(tab, arrows, count)
+
+
+def a_ribbon_comes_back(crashed):
+    win_and_crash(crashed, *DAY)
+    expect_a_move_there_to_cost_nothing(crashed, *DAY)
+
+
+def a_visits_win_comes_back(crashed):
+    win_and_crash(crashed, *VISIT)
+    expect_a_move_there_to_cost_nothing(crashed, *VISIT)
+
+    def choose_the_third(tab):
+        tab.click("August 2")
+        tab.click("August 3, not sent yet")
+
+    address, _, arrows, count = VISIT
+    for act in [lambda tab: tab.type("ac"), choose_the_third]:
+        with waiting_after(crashed, "/?day=2") as (tab, profile):
+            act(tab)
+            tab.run("resume()")
+            tab.click(tab.run(TITLE))
+            tab.expect(*count)
+            time.sleep(5)
+            tab.kill()
+            with killed_afterward(profile) as tab:
+                tab.visit(address)
+                expect_win(tab, arrows, count)
+
+
+run_tests(a_ribbon_comes_back, a_visits_win_comes_back)

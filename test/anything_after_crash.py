@@ -1,0 +1,73 @@
+#!/usr/bin/env python3
+"""Does random things in the moment after a crash, and expects all of the progress back."""
+import random, time
+from browser import ARROWS, RIBBONS, TITLE, WINS, killed_afterward, run_tests, waiting_after
+
+# The keys that are typed at each address before the crash.
+PLAY = {
+    "/?day=1": "ae ec ca bf fd db s",
+    "/?day=2": "ac ca s",
+    "/?visit=small-gentle-1": "ad de ba gc cb hf eg fh s",
+    "/?visit=small-gentle-2": "ab",
+}
+
+OUTCOMES = "[...document.querySelectorAll('.day')].slice(0, 2).map(it => it.ariaLabel).join()"
+
+
+def any_of(selector, rng):
+    found = f"document.querySelectorAll({selector!r})"
+    return f"{found}[{rng.randrange(1000)} % {found}.length]?.click()"
+
+
+def choose(tab, selector, rng):
+    tab.click(tab.run(TITLE))
+    tab.run(any_of(selector, rng))
+
+
+# The buttons are found on the page, so that one that's added later gets pressed too.
+DOINGS = [
+    lambda tab, rng: tab.type("".join(rng.sample("abcdef", 2))),
+    lambda tab, rng: (tab.type(rng.choice("abcdef")), tab.press("Delete"), tab.press("Escape")),
+    lambda tab, rng: tab.run(any_of("footer button:enabled", rng)),
+    lambda tab, rng: tab.run(any_of("footer button:enabled", rng)),
+    lambda tab, rng: tab.press("s"),
+    lambda tab, rng: choose(tab, ".day:nth-child(-n + 3)", rng),
+    lambda tab, rng: choose(tab, ".series:nth-child(-n + 2)", rng),
+]
+
+
+def all_of_the_progress_comes_back(crashed):
+    with killed_afterward(crashed) as tab:
+        for address in PLAY:
+            tab.visit(address)
+            tab.press("s")
+            time.sleep(0.5)
+        # Chromium writes a site's first save to disk after five seconds, and the next much later.
+        time.sleep(6)
+        arrows = {}
+        for address, keys in PLAY.items():
+            tab.visit(address)
+            tab.type(keys)
+            time.sleep(0.5)
+            arrows[address] = tab.run(ARROWS)
+        time.sleep(2)
+
+    for seed, start in enumerate(["/", *PLAY] * 2):
+        print(f"seed {seed}, at {start}", flush=True)
+        rng = random.Random(seed)
+        with waiting_after(crashed, start) as (tab, _):
+            assert tab.run(ARROWS) == "", "the crash took nothing"
+            for doing in rng.sample(DOINGS, rng.randint(1, len(DOINGS))):
+                doing(tab, rng)
+            tab.run("resume()")
+            time.sleep(0.5)
+            for address in PLAY:
+                tab.visit(address)
+                tab.expect(ARROWS, arrows[address])
+            tab.click(tab.run(TITLE))
+            tab.expect(RIBBONS, "1 of 31 ribbons")
+            tab.expect(OUTCOMES, "August 1, ribbon won,August 2, 4 left out")
+            tab.expect(WINS, "1,0,0,0,0,0")
+
+
+run_tests(all_of_the_progress_comes_back)

@@ -44,6 +44,7 @@ The browser remembers each day's arrows and best outcome, each visit's win, and 
 
 - **A visit's arrows** are kept for the 20 visits where the player most recently made a move, even one that left the map empty. An older visit opens empty. August's arrows don't count toward the 20, and are never dropped.
 - **A crash** loses nothing that was drawn, erased or won two seconds or more before it. That may take a moment to appear, and an address with no day or visit then goes on to the last one opened. Opening the page saves nothing, so a day or visit that the page is loaded at counts as the last one opened only after a move there.
+- **Until the browser's disk answers,** a moment after the page opens, the game plays but its saving is held off. If progress comes back in that time, or another tab saves, that takes the place of what was done meanwhile, apart from any outcome or win. Whatever is still held when the page is left is dropped.
 - **An earlier build's save** carries over by itself. Once this build has saved August, only its best outcomes still count, so its arrows never come back, and a ribbon that's won in an old tab is kept, until a file is loaded. An earlier build doesn't see later progress. The build just before visits shares August's save with this one, and no earlier build can see or change a visit.
 - **In a damaged save,** each best outcome, each visit's win, each arrow and the last day or visit opened is kept or dropped on its own. August and the visits each have a text. If one can't be read at all, just that part starts afresh, apart from any outcomes in an earlier build's save. Before it saves over a damaged text, the page copies it to the key `diary.unread` or `travels.unread`, in the storage area where it was found.
 - **"Some of your saved progress couldn't be read"** shows above the map until the next move, after a reload too. A move is to draw, erase, clear, undo, redo or send, and not to open a day or a visit, or to ask for a hint. An arrow that can be read, but breaks the map's rules, is left off without that message.
@@ -72,7 +73,6 @@ The other rules:
 - There's one save for the whole month and one for all the visits, so two tabs that save at the same instant may lose that instant's change, even in different neighborhoods.
 - A visit's puzzle is made as it opens. The slowest, which are in Large Tricky, took up to 1.2 seconds in a desktop's Chromium. None has been timed on a phone.
 - It can't be played with a screen reader. Houses, crossings and remarks have words, but the arrows on the map and a hint's route don't.
-- After a crash, the progress that comes back should replace any move that was made in the moment before it appeared. **A known bug breaks that:** a move in that moment, or opening another day, can lose the progress for good, ribbons and visits' wins included. REVIEWS.md has the steps.
 
 ## The rules, and how they're kept
 
@@ -120,7 +120,7 @@ These are only tested too. The referee (rules/referee.tests) lists every route a
 - All 31 days have the houses, wishes, paths and places in puzzles/published.txt, both from the generator and on the page.
 - Each visit has its size, one answer and its level by the referee, differs from the rest of its series, and is the one that was published (puzzles/published.tests). Its hints are true and win it, from random scribbles, and from an empty map by choosing just their two houses. `stet test` tries numbers 1 to 20 and 999 of each series, and slow/visits.sh all of them.
 - Each visit opens within two seconds (slow/opening.py).
-- Playing a visit leaves August's sound save as it was. A visit's win outlasts playing it again, playing August, losing its arrows, another tab, an earlier build's tab and a crash (test/crash_on_visit.py), but see Limits.
+- Playing a visit leaves August's sound save as it was. A visit's win outlasts playing it again, playing August, losing its arrows, another tab, an earlier build's tab and a crash (test/crash_on_visit.py).
 - Each day has just one answer to who gives to whom, by the referee. Over the month, no place on a wish list is much likelier than another to hold the answer.
 - On each day, the referee can reason out who gives to whom without guessing. How hard the routes are to choose isn't judged.
 - On each day, from random scribbles of every size, following the hints wins, and the referee agrees with all that they say. An arrow that's told to try another route really is in the way.
@@ -128,7 +128,7 @@ These are only tested too. The referee (rules/referee.tests) lists every route a
 - On each day, the solution's arrows can be tapped all along their lines, and a move's remark names every house that it leaves with no arrow. On the first, a touch that isn't finished changes nothing.
 - On the first two days, random sessions of drawing, erasing, undoing, sending, reloading and changing the day show the same arrows, tally, zucchini and calendar as a plain model.
 - Two tabs keep each other's arrows and ribbons, even if one has missed the other's save, unless both save at the same instant.
-- Each kind of move is still there after Chromium is killed two seconds later. A win comes back if the page is played and then reloaded before it appears (test/crash.py), but not without the reload: see Limits.
+- Each kind of move is still there after Chromium is killed two seconds later. That's in test/crash.py. Every arrow, outcome and win comes back, whatever keys, buttons, days and series are chosen while waiting (test/play_after_crash.py, test/anything_after_crash.py). Held moves are saved when a slow disk answers, and the game plays with storage blocked (test/slow_or_blocked.py).
 - A file goes through Chromium's own download and chooser, even with every day and visit won. A load is still there after Chromium is killed two seconds later, and neither button acts before a crash's progress is back (test/crash_and_files.py). Other tabs follow a load.
 - An earlier build's save carries over whole, whether the player first draws, clears, sends or opens a day.
 - The buttons fit screens from 320 pixels wide upright, and from 568 on their side, with a mouse or by touch. On phones from 375 pixels wide, the title takes two lines at most, and Close stays in a dialog's top row. At 760 by 360, the buttons are beside the map, and 16 houses span at least 280 pixels of height. On a phone either way up, the calendar opens with a visit's series in view.

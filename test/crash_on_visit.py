@@ -48,6 +48,7 @@ def the_last_win_of_all_outlasts_a_crash_and_a_slow_disk(profile):
         tab.visit("/?visit=small-gentle-1")
         tab.press("s")
         key = "Object.keys(localStorage).find(it => it.endsWith('travels'))"
+        tab.expect(f"Boolean({key})", True)
         tab.run(f"localStorage[{key}] = {json.dumps({'won': visits[:-1]})!r}")
         tab.visit("/?visit=large-tricky-999")
         arrows = win_by_hints(tab)

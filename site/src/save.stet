@@ -1,5 +1,6 @@
-// Keeps the diary and the travels in the browser. Nothing is written until the player acts, since
-// what a crash has taken comes back only a moment after the page opens.
+// Keeps the diary and the travels in the browser. What a crash has taken comes back only a moment
+// after the page opens, and not at all if it has been written over. So until then, changes are
+// held.
 import json
 import page
 import storage
@@ -27,7 +28,7 @@ live current = storage.slot(
   @earlier.value,
   area: :unsent,
   from_text: from_text,
-  on.outside_change: game.follow_save(),
+  on.outside_change: follow_diary(),
 )
 
 // Visits are saved apart from the diary, where an earlier build's tab would drop them as it saved.
@@ -36,16 +37,24 @@ live away = storage.slot(
   Travels {},
   area: :unsent,
   from_text: travels_from_text,
-  on.outside_change: game.follow_save(),
+  on.outside_change: follow_travels(),
 )
 
 // The earlier save as it was when a file was last loaded. The file took the place of its outcomes.
 live superseded = storage.slot("superseded", Diary {}, area: :unsent)
 
-// An earlier build's tab may still be open, and win a ribbon.
-pub live progress = @current.value.with_outcomes_of(@earlier.value.since(@superseded.value))
+var is_recovered = false
 
-pub live visits = @away.value
+// Each stands in for its slot, from a change that's made before the recovery until that's over.
+var held_diary: Diary? = none
+var held_travels: Travels? = none
+
+live diary = @held_diary else @current.value
+
+// An earlier build's tab may still be open, and win a ribbon.
+pub live progress = @diary.with_outcomes_of(@earlier.value.since(@superseded.value))
+
+pub live visits = @held_travels else @away.value
 pub live is_salvaged = @progress.is_salvaged or @visits.is_salvaged
 
 pub live latest: Neighborhood = if @visits.latest is some(visit) {
@@ -62,8 +71,30 @@ pub fn read_again() {
   @superseded.read_again()
 }
 
-// Waits until what a crash took has been put back, which Storage does before it looks for a file.
-pub fn wait_for_recovery() { _ = await Storage.get_file("diary") }
+pub fn wait_for_recovery() { await until @is_recovered }
+
+task recover {
+  // Storage puts back what a crash took before it looks for a file.
+  _ = await Storage.get_file("diary")
+  read_again()
+  @is_recovered = true
+  if @held_diary.take() is some(held) { change_diary(it => it = copy held) }
+  if @held_travels.take() is some(held) { change_travels(it => it = copy held) }
+}
+
+// Held changes began from a save that's now out of date, so only their outcomes and wins are kept.
+fn follow_diary() {
+  if @held_diary is some(held) { @held_diary = @current.value.with_outcomes_of(held) }
+  game.follow_save()
+}
+
+fn follow_travels() {
+  if @held_travels is some(held) {
+    @held_travels = Travels { ..@away.value, won: Set.of(@away.value.won.keys() + held.won.keys()) }
+  }
+
+  game.follow_save()
+}
 
 pub fn arrows_in(here: Neighborhood) -> List<Arrow> {
   match here {
@@ -126,12 +157,26 @@ fn note_move_on_visit(visit: Visit, arrows: [Arrow], is_win: Bool) {
 }
 
 fn change_diary(make_change: pure fn(edit Diary)) {
+  if not @is_recovered {
+    var held = copy @diary
+    make_change(edit held)
+    @held_diary = held
+    return
+  }
+
   keep_if_damaged<Diary>(:local, "diary")
   keep_if_damaged<Diary>(:unsent, "diary")
   @current.change(make_change)
 }
 
 fn change_travels(make_change: pure fn(edit Travels)) {
+  if not @is_recovered {
+    var held = copy @visits
+    make_change(edit held)
+    @held_travels = held
+    return
+  }
+
   keep_if_damaged<Travels>(:unsent, "travels")
   @away.change(make_change)
 }

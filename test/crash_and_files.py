@@ -78,6 +78,27 @@ def a_load_outlasts_a_crash(profile):
         tab.expect(ARROWS, "0-2")
 
 
+def the_better_outcomes_outlast_a_load_and_a_crash(profile):
+    def entry(left_out, *arrows):
+        return {"arrows": [{"stops": stops} for stops in arrows], "fewest_left_out": left_out}
+
+    days = [[2, entry(6, [0, 2])], [3, entry(4, [0, 2], [2, 0])]]
+    game = {"days": days, "won": [], "stays": [], "open": {"day": 3}}
+    with killed_afterward(profile) as tab:
+        tab.visit("/?day=1")
+        for next_day, keys in [(2, "ae ec ca bf fd db s"), (3, "ac ca s"), (1, "s")]:
+            tab.type(keys)
+            tab.click(tab.run(TITLE))
+            tab.run(f"document.querySelector('.day:nth-child({next_day})').click()")
+        load(tab, written(profile, "file.json", json.dumps(game)))
+        time.sleep(5)
+
+    with killed_afterward(profile) as tab:
+        tab.visit("/")
+        days = sorted(json.loads(save(tab, profile).read_text())["days"])
+        assert days == [[1, entry(0)], [2, entry(4, [0, 2])], [3, entry(4, [0, 2], [2, 0])]], days
+
+
 def choosing_no_file_does_nothing_and_a_refused_one_can_be_chosen_again(profile):
     with killed_afterward(profile) as tab:
         tab.visit("/?day=2")
@@ -158,6 +179,7 @@ def the_largest_file_comes_back_whole(profile):
 
 run_tests(
     a_load_outlasts_a_crash,
+    the_better_outcomes_outlast_a_load_and_a_crash,
     choosing_no_file_does_nothing_and_a_refused_one_can_be_chosen_again,
     both_wait_for_what_a_crash_took,
     the_largest_file_comes_back_whole,

@@ -121,7 +121,7 @@ test "a file's progress takes the place of the browser's, and outlasts a reload"
   }
 }
 
-test "a load keeps the browser's wins of visits, and nothing else" {
+test "a load keeps the browser's ribbons and wins, but not their arrows" {
   set_time_limit(120s)
   other = open_tab("/", browser: "old phone")
   win(other, "small-gentle-2")
@@ -136,7 +136,38 @@ test "a load keeps the browser's wins of visits, and nothing else" {
   tab.visit("/")
   expect title_of(tab) == "August 1" and drawn(tab) == ""
   expect drawn_at(tab, "visit=small-gentle-1") == ""
-  expect counts(tab)[..3] == ["0 of 31 ribbons", "2 won", "1 won"]
+  expect counts(tab)[..3] == ["1 of 31 ribbons", "2 won", "1 won"]
+}
+
+// What the calendar says of August 1, 2 and 3.
+fn first_outcomes(tab: BrowserTab) -> List<Text> {
+  tab.click(css("h1 + button"))
+  labels = [1, 2, 3].map(day => tab.attribute(css(".day:nth-child({day})"), "aria-label") else "")
+  tab.click("Close")
+  labels
+}
+
+// Types each day's keys, from August 1 on.
+fn play_days(tab: BrowserTab, keys: [Str]) {
+  for at, initials in keys {
+    open_day(tab, at + 1)
+    type_initials(tab, initials)
+  }
+}
+
+test "after a load, each day has the better outcome and the file's arrows, in every tab" {
+  set_time_limit(120s)
+  phone = open_tab("/", browser: "old phone")
+  play_days(phone, ["", "ac s", "ac ca s"])
+  (tab, other) = (open_tab("/"), open_tab("/?day=2"))
+  play_days(tab, ["ae ec ca bf fd db s", "ac ca s", "s"])
+  load_file(tab, save_file(phone))
+
+  best: List<Text> = ["August 1, ribbon won", "August 2, 4 left out", "August 3, 4 left out"]
+  expect first_outcomes(tab) == best and counts(tab)[0] == "1 of 31 ribbons"
+  expect first_outcomes(other) == best and drawn(other) == "0-2"
+  expect [1, 2, 3].map(day => drawn_at(tab, "day={day}")) == ["", "0-2", "0-2 2-0"]
+  expect first_outcomes(tab) == best
 }
 
 test "a file that's refused changes nothing, and the calendar says so" {
@@ -209,6 +240,15 @@ test "a load keeps a visit's win that this tab hasn't heard of, even in a damage
   expect counts(tab)[1] == "1 won"
 }
 
+test "a load keeps a ribbon that this tab hasn't heard of, even in a damaged save" {
+  tab = open_tab("/")
+  text = sound_diary.replace(":2}", each(":2}", ":40}"))
+  tab.store(each(TabStorageArea.local, :unsent), "diary", text, is_heard: false)
+  load_file(tab, plain_file)
+  tab.reload()
+  expect counts(tab)[0] == "1 of 31 ribbons"
+}
+
 test "a load ends the evening and leaves nothing to undo, even if the arrows are the same" {
   tab = open_tab("/?day=2")
   tab.set_frame_rate(2)
@@ -247,23 +287,40 @@ test "a file can be played on when nothing can be saved" {
   expect drawn(tab) == "0-2 4-5"
 }
 
-test "a load replaces an earlier build's outcomes too, but a ribbon that its tab wins later is kept" {
+const earlier_diary = `{"entries":[[1,{"fewest_left_out":0}],[2,{"fewest_left_out":3}]]}`
+
+const earlier_outcomes: List<Text> = [
+  "August 1, ribbon won",
+  "August 2, 3 left out",
+  "August 3, not sent yet",
+]
+
+test "a load keeps an earlier build's outcomes, and a ribbon that its tab wins later is kept" {
   tab = open_tab("/")
-  earlier = `{"entries":[[1,{"fewest_left_out":0}],[2,{"fewest_left_out":3}]]}`
-  tab.store(:local, "diary", earlier, is_heard: each(true, false))
+  tab.store(:local, "diary", earlier_diary, is_heard: each(true, false))
   if each(true, false) { open_day(tab, 3) }
   load_file(tab, plain_file)
-  expect save_file(tab) == plain_file and tab.stored(:local, "diary") == earlier
+  expect tab.stored(:local, "diary") == earlier_diary
   tab.reload()
-  tab.click("August 2")
-  expect tab.is_visible("0 of 31 ribbons") and tab.is_visible("August 2, 6 left out")
+  expect first_outcomes(tab) == earlier_outcomes and drawn(tab) == "0-2"
 
-  tab.store(:local, "diary", earlier.replace("3", "0"))
-  expect tab.is_visible("1 of 31 ribbons") and tab.is_visible("August 2, ribbon won")
+  tab.store(:local, "diary", earlier_diary.replace("3", "0"))
+  expect counts(tab)[0] == "2 of 31 ribbons"
 }
 
-test "the help mentions both buttons" {
+test "an earlier build's outcomes count, even if a past load set them aside" {
+  tab = open_tab("/")
+  tab.store(:local, "diary", each(some(earlier_diary), none))
+  tab.store(:unsent, "superseded", earlier_diary)
+  tab.store(:unsent, "diary", `{}`)
+  tab.reload()
+  if each(true, false) { load_file(tab, plain_file) }
+  expect first_outcomes(tab) == earlier_outcomes
+}
+
+test "the help mentions both buttons, and what a load keeps" {
   tab = open_tab("/")
   tab.click("How to play")
   expect tab.has_text(css("dialog"), "Save to a file in the calendar, and then Load from a file")
+  expect tab.has_text(css("dialog"), "A load keeps your ribbons and wins")
 }

@@ -4,6 +4,7 @@ import test_tabs { BrowserTab, css, open_tab, wait }
 import ./player { drawn, houses_showing }
 import ./puzzles/august { puzzle_for }
 import ./rules/referee { Route, routes_in, wins_in }
+import ./views/files { load_file, save_file }
 
 // Both of the days that are played have this many.
 const house_count = 6
@@ -21,8 +22,10 @@ type Move =
   | send
   | reload
   | switch_day
+  | save
+  | load
 
-// What the page should know about one day.
+// What the page should know about one day. No move ever takes anything from `outcomes`.
 data Model {
   day: Int,
   all_routes: List<Route>,
@@ -31,6 +34,13 @@ data Model {
   earlier: List<List<Route>> = [],
   undone: List<List<Route>> = [],
   outcomes: List<Int> = [],
+}
+
+// The last file that was saved, with each day's plan and the day that was open.
+data Saved { text: Text, plans: List<List<Route>>, today: Int }
+
+fn Saved.new(tab: BrowserTab, models: [Model], today: Int) -> Saved {
+  Saved { text: save_file(tab), plans: models.map(model => model.plan), today }
 }
 
 fn Model.new(day: Int) -> Model {
@@ -124,6 +134,9 @@ fn play(move: Move, tab: BrowserTab, edit model: Model) {
       tab.click(css(".day:nth-child({3 - model.day})"))
       model.forget_history()
     }
+
+    // These are about both days, so `play_session` does them.
+    :save | :load => {}
   }
 }
 
@@ -152,9 +165,20 @@ fn play_session(moves: [Move]) {
   tab = open_tab("/")
   tab.set_frame_rate(2)
   var models = [Model(1), Model(2)], today = 0
+  var file = Saved(tab, models, today)
   for move in moves {
     play(move, tab, edit models[today])
     if move == :switch_day { today = 1 - today }
+    if move == :save { file = Saved(tab, models, today) }
+    if move == :load {
+      load_file(tab, file.text)
+      today = file.today
+      for day, plan in file.plans {
+        models[day].plan = plan
+        models[day].forget_history()
+      }
+    }
+
     expect_same_board(tab, models[today])
   }
 
@@ -177,11 +201,12 @@ test "the page agrees with a plain model" with test_tabs {
     moves.extend([:clear, :undo, :redo, :send, :reload, :switch_day])
   }
 
+  moves.extend([:save, :load, :load])
   rng.shuffle(edit moves)
   play_session(moves)
 }
 
 test "every kind of move is saved at once" with test_tabs {
-  last = each(Move.draw(7), :erase(0), :clear, :undo, :redo, :send, :switch_day)
+  last = each(Move.draw(7), :erase(0), :clear, :undo, :redo, :send, :switch_day, :load)
   play_session([:close_loop(0), :send, :close_loop(1), :undo, last])
 }

@@ -10,7 +10,7 @@ import ../visits { win }
 with test_tabs
 
 // Returns the file's text.
-fn save_file(tab: BrowserTab) -> Text {
+pub fn save_file(tab: BrowserTab) -> Text {
   count = tab.downloads().size
   tab.click(css("h1 + button"))
   tab.click("Save to a file")
@@ -28,7 +28,7 @@ fn choose_file(tab: BrowserTab, contents: [u8]) {
 const loaded = "Your progress is loaded."
 const refused = "That file couldn't be read."
 
-fn load_file(tab: BrowserTab, text: Str) {
+pub fn load_file(tab: BrowserTab, text: Str) {
   tab.click(css("h1 + button"))
   choose_file(tab, text)
   expect tab.is_visible(loaded) and tab.count(css("dialog")) == 0

@@ -45,28 +45,27 @@ The browser remembers each day's arrows and best outcome, each visit's win, and 
 - **A visit's arrows** are kept for the 20 visits where the player most recently made a move, even one that left the map empty. An older visit opens empty. August's arrows don't count toward the 20, and are never dropped.
 - **A crash** loses nothing that was drawn, erased or won two seconds or more before it. That may take a moment to appear, and an address with no day or visit then goes on to the last one opened. Opening the page saves nothing, so a day or visit that the page is loaded at counts as the last one opened only after a move there.
 - **Until the browser's disk answers,** a moment after the page opens, the game plays but its saving is held off. If progress comes back in that time, or another tab saves, that takes the place of what was done meanwhile, apart from any outcome or win. Whatever is still held when the page is left is dropped.
-- **An earlier build's save** carries over by itself. Once this build has saved August, only its best outcomes still count, so its arrows never come back, and a ribbon that's won in an old tab is kept, until a file is loaded. An earlier build doesn't see later progress. The build just before visits shares August's save with this one, and no earlier build can see or change a visit.
+- **An earlier build's save** carries over by itself. Once this build has saved August, only its best outcomes still count, so its arrows never come back, and a ribbon that's won in an old tab is kept. An earlier build doesn't see later progress. The build just before visits shares August's save with this one, and no earlier build can see or change a visit.
 - **In a damaged save,** each best outcome, each visit's win, each arrow and the last day or visit opened is kept or dropped on its own. August and the visits each have a text. If one can't be read at all, just that part starts afresh, apart from any outcomes in an earlier build's save. Before it saves over a damaged text, the page copies it to the key `diary.unread` or `travels.unread`, in the storage area where it was found.
 - **"Some of your saved progress couldn't be read"** shows above the map until the next move, after a reload too. A move is to draw, erase, clear, undo, redo or send, and not to open a day or a visit, or to ask for a hint. An arrow that can be read, but breaks the map's rules, is left off without that message.
 
 ## Carrying progress to another browser
 
-The calendar's **Save to a file** downloads `zucchini-progress.json`, which later builds can load too. It holds each day's arrows and best outcome, the visits' wins, the arrows that are kept for visits, in their order of play, and the day or visit that's open in that tab. **Load from a file** puts that in place of the browser's progress, apart from the visits' wins.
+The calendar's **Save to a file** downloads `zucchini-progress.json`, which later builds can load too. It holds each day's arrows and best outcome, the visits' wins, the arrows that are kept for visits, in their order of play, and the day or visit that's open in that tab. **Load from a file** puts its arrows in place of the browser's, and keeps the browser's ribbons and wins.
 
 These must always hold:
 
-- Everything that was saved to a file is there after it's loaded.
+- Everything that was saved to a file is there after it's loaded, or else a better outcome is.
 - Saving to a file, or choosing one that's refused, changes no progress.
 
 The other rules:
 
 - **A visit's win outlasts a load.** The file's wins are added to the browser's, since nothing may take one away. The arrows that won it go, unless the file has them.
-- **August becomes just what the file says,** so a ribbon that the file doesn't have is lost, and Undo can't bring it back. A load isn't part of playing a visit, so it does the same while one is open. That goes for the outcomes in an earlier build's save too, though any that an old tab improves afterward count. That save isn't changed, and the key `superseded` has a copy of it as it was at the load.
+- **Each day gets the better of the file's best outcome and the browser's.** Fewer left out is better, and any outcome beats none. The browser's include an earlier build's, even those that the last build set aside when it loaded a file, under the key `superseded`.
+- **The arrows become just the file's,** and Undo can't bring the others back. A load isn't part of playing a visit, so it replaces August's arrows even while one is open.
 - **After a load,** the calendar closes, and the page opens the file's day or visit with nothing to undo. Any message about a damaged save goes, and the damaged text is copied as usual. Other tabs follow, each in its own neighborhood, and a load outlasts a crash as a move does.
 - **A file is refused whole** if it isn't a saved game, or has any part that can't be read, such as an unknown name or a day that doesn't exist. As in the browser's save, an arrow that can be read, but breaks the map's rules, is just left off.
 - **Just after a crash,** saving and loading wait for the progress to come back.
-
-**An open question:** should a load keep the browser's ribbons, as it keeps its visits' wins? It doesn't, since the file is to take the place of the browser's progress, and only a visit's win is promised for good.
 
 ## Limits
 
@@ -104,11 +103,12 @@ The proofs cover the functions that work out each answer. **That the page gives 
 | Saves and files | Claims | Only tested |
 |-|-|-|
 | Drawing a saved plan's arrows on the same neighborhood brings them all back. | rules/plan.stet | That the neighborhood is the same |
-| Carrying over an earlier build's outcomes gives just the ribbons that either save has, and changes no arrow or the last day opened. | diary.stet | Outcomes short of a ribbon, and which save's arrows are used |
-| After a file is loaded, an earlier build's outcome is carried over only if it has changed since the load. | diary.stet | |
+| Carrying over an earlier build's outcomes gives each day the better of the two saves', and changes no arrow or the last day opened. | diary.stet | Which save's arrows are used |
 | A save that can be read whole is used as it is, and any other is marked as damaged. A misspelled name isn't noticed: it's skipped, along with any wins that it held. | salvage.stet | The copy of the damaged text |
 | Of the days and visits that are found in a damaged save, just the ribbons and wins that can be read are kept. | salvage.stet | Finding them in the text, reading a visit's name, and the other parts that are kept |
-| A file that this build saves can always be read back. It gives each day's arrows and best outcome, the visits' arrows in their order, and the day or visit that was open, with no mark of damage. The visits' wins after a load are just the file's and the browser's. | backup.stet | That later builds can read it |
+| A file that this build saves can always be read back. It gives each day's arrows and best outcome, the visits' arrows in their order, and the day or visit that was open, with no mark of damage. | backup.stet | That later builds can read it |
+| A load takes no win away, and makes no day's outcome worse. Each day has the better of the file's outcome and the browser's, and just the file's arrows. The visits' wins are just the file's and the browser's. | backup.stet | That all of the browser's outcomes are found |
+| Nothing is stored but by the two functions that hold a change after a crash. | app.stet | That they hold it for long enough |
 | Making a file stores nothing in the browser. Reading one stores nothing unless it has been read whole. | views/files.stet, app.stet | Which files are refused, that the calendar stores nothing after a refusal, and that the map and Undo stay as they were |
 
 **Every neighborhood has a planted solution that includes all the houses.** That's checked at run time, each time a neighborhood is made, and it's proved that none can exist without passing the check (puzzles/puzzle.stet). That the generator finds one is only tested, for all 31 days and all 5,994 visits.
@@ -126,7 +126,7 @@ These are only tested too. The referee (rules/referee.tests) lists every route a
 - On each day, from random scribbles of every size, following the hints wins, and the referee agrees with all that they say. An arrow that's told to try another route really is in the way.
 - On each day, dragging along any route, or choosing its crossings, draws that arrow. Choosing two houses joins them by one of the referee's best routes, and doing so for each hint wins from an empty map without costing an arrow. That's tested on the rules, and the page's drags, taps and keys on a few days.
 - On each day, the solution's arrows can be tapped all along their lines, and a move's remark names every house that it leaves with no arrow. On the first, a touch that isn't finished changes nothing.
-- On the first two days, random sessions of drawing, erasing, undoing, sending, reloading and changing the day show the same arrows, tally, zucchini and calendar as a plain model.
+- On the first two days, random sessions of drawing, erasing, undoing, sending, reloading, changing the day, and saving and loading a file show the same arrows, tally, zucchini and calendar as a plain model.
 - Two tabs keep each other's arrows and ribbons, even if one has missed the other's save, unless both save at the same instant.
 - Each kind of move is still there after Chromium is killed two seconds later. That's in test/crash.py. Every arrow, outcome and win comes back, whatever keys, buttons, days and series are chosen while waiting (test/play_after_crash.py, test/anything_after_crash.py). Held moves are saved when a slow disk answers, and the game plays with storage blocked (test/slow_or_blocked.py).
 - A file goes through Chromium's own download and chooser, even with every day and visit won. A load is still there after Chromium is killed two seconds later, and neither button acts before a crash's progress is back (test/crash_and_files.py). Other tabs follow a load.

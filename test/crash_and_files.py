@@ -82,7 +82,7 @@ def the_better_outcomes_outlast_a_load_and_a_crash(profile):
     def entry(left_out, *arrows):
         return {"arrows": [{"stops": stops} for stops in arrows], "fewest_left_out": left_out}
 
-    days = [[2, entry(6, [0, 2])], [3, entry(4, [0, 2], [2, 0])]]
+    days = [[2, entry(6, [0, 2])], [3, entry(4, [0, 2], [2, 6, 0])]]
     game = {"days": days, "won": [], "stays": [], "open": {"day": 3}}
     with killed_afterward(profile) as tab:
         tab.visit("/?day=1")
@@ -96,7 +96,7 @@ def the_better_outcomes_outlast_a_load_and_a_crash(profile):
     with killed_afterward(profile) as tab:
         tab.visit("/")
         days = sorted(json.loads(save(tab, profile).read_text())["days"])
-        assert days == [[1, entry(0)], [2, entry(4, [0, 2])], [3, entry(4, [0, 2], [2, 0])]], days
+        assert days == [[1, entry(0)], [2, entry(4, [0, 2])], [3, entry(4, [0, 2], [2, 6, 0])]], days
 
 
 def choosing_no_file_does_nothing_and_a_refused_one_can_be_chosen_again(profile):

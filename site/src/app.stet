@@ -14,6 +14,9 @@ import ./views/toolbar { Toolbar }
 // Only a file that has been read whole takes the place of any progress.
 claim before game.carry_on_from(backup) { backup_in returned some(backup) }
 
+// These two hold a change until what a crash took is back, so nothing else may store one.
+claim never uses Storage.set except [save.change_diary, save.change_travels]
+
 type Popup = calendar | help
 
 var popup: Popup? = none

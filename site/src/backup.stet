@@ -1,6 +1,6 @@
 // The file that carries a player's progress to another browser.
 import json { Json }
-import ./diary { Diary, Entry }
+import ./diary { Diary, Entry, better }
 import ./neighborhood { Neighborhood }
 import ./puzzles/august { Day, last_day }
 import ./puzzles/series { Visit }
@@ -38,13 +38,20 @@ pub fn backup_in(text: Str) -> Backup? {
   json.decode_strict<Backup>(text) catch _ { none }
 }
 
-pub fn Backup.diary(self) -> Diary {
-  claim every day in 1..=31 { result.entries.get(day) == @days.get(day) }
+// The arrows are the file's, and each day's outcome is the better of the file's and the browser's.
+pub fn Backup.diary(self, browser: Diary) -> Diary {
+  claim every day in 1..=31 {
+    result.entry(day).arrows == (@days.get(day)?.arrows else [])
+      and result.entry(day).fewest_left_out
+        == better(@days.get(day)?.fewest_left_out, browser.entry(day).fewest_left_out)
+  }
+
   claim not result.is_salvaged
 
   var diary = Diary {}
   for day, entry in @days { diary.entries[day] = entry }
-  diary
+  prove every day in 1..=31 { diary.entries.get(day) == @days.get(day) }
+  diary.with_outcomes_of(browser)
 }
 
 // Nothing may take a visit's win away, so those that the browser has are kept.
@@ -58,17 +65,31 @@ pub fn Backup.travels(self, already_won: Set<Visit>) -> Travels {
   Travels { won: Set.of(already_won.keys() + @won.keys()), stays: @stays }
 }
 
-// `browser` is what the browser that loads the file had.
+spec fn is_as_good(now: Entry, before: Entry) -> Bool {
+  if before.fewest_left_out is some(most) { now.fewest_left_out is some(count) and count <= most }
+}
+
+// `diary` and `travels` are what the browser that loads the file had.
+pub proof fn a_load_takes_no_outcome_or_win_away(backup: Backup, diary: Diary, travels: Travels) {
+  claim every day in 1..=31 { is_as_good(backup.diary(diary).entry(day), diary.entry(day)) }
+  claim every visit in travels.won { backup.travels(travels.won).won.has(visit) }
+}
+
+// `other_diary` and `other_travels` are what the browser that loads the file had.
 pub proof fn all_that_is_saved_is_there_after_a_load(
   diary: Diary,
   travels: Travels,
   open: Neighborhood,
-  browser: Travels,
+  other_diary: Diary,
+  other_travels: Travels,
 ) {
   claim backup_in(file_text(diary, travels, open)) is some(backup)
-    and (every day in 1..=31 { backup.diary().entry(day) == diary.entry(day) })
+    and (every day in 1..=31 {
+      backup.diary(other_diary).entry(day).arrows == diary.entry(day).arrows
+        and is_as_good(backup.diary(other_diary).entry(day), diary.entry(day))
+    })
     and (every visit: Visit {
-      backup.travels(browser.won).arrows_in(visit) == travels.arrows_in(visit)
-        and (if travels.won.has(visit) { backup.travels(browser.won).won.has(visit) })
+      backup.travels(other_travels.won).arrows_in(visit) == travels.arrows_in(visit)
+        and (if travels.won.has(visit) { backup.travels(other_travels.won).won.has(visit) })
     })
 }

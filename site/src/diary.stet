@@ -47,6 +47,7 @@ pub fn Diary.note_outcome(edit self, day: Day, left_out: Size) {
 
   // Nothing else changes.
   claim @entry(day).arrows == old @entry(day).arrows and @latest_day == old @latest_day
+  claim @is_salvaged == old @is_salvaged
   claim every other: Int {
     other == day or @entries.get(other) == old @entries.get(other)
   }
@@ -60,42 +61,38 @@ pub fn Diary.note_outcome(edit self, day: Day, left_out: Size) {
   entry.fewest_left_out = min(left_out, entry.fewest_left_out else left_out)
 }
 
+// Fewer left out is better, and any outcome beats none.
+pub spec fn better(one: Size?, other: Size?) -> Size? {
+  if one is some(count) and (other is none or (other is some(more) and count <= more)) {
+    one
+  } else {
+    other
+  }
+}
+
 // A copy that has the better of the two diaries' outcomes for each day.
 pub fn Diary.with_outcomes_of(self, other: Diary) -> Diary {
   claim every day in 1..=31 {
-    (result.entry(day).fewest_left_out == 0)
-      == (@entry(day).fewest_left_out == 0 or other.entry(day).fewest_left_out == 0)
+    result.entry(day).fewest_left_out
+      == better(@entry(day).fewest_left_out, other.entry(day).fewest_left_out)
   }
 
   // Nothing else of the other's comes with them.
   claim every day in 1..=31 { result.entry(day).arrows == @entry(day).arrows }
-  claim result.latest_day == @latest_day
+  claim result.latest_day == @latest_day and result.is_salvaged == @is_salvaged
 
   var diary = copy self
   for day in 1..=last_day {
     invariant every it in 1..=31 {
-      (diary.entry(it).fewest_left_out == 0)
-        == (@entry(it).fewest_left_out == 0 or (it < day and other.entry(it).fewest_left_out == 0))
+      diary.entry(it).fewest_left_out == better(
+        @entry(it).fewest_left_out,
+        if it < day { other.entry(it).fewest_left_out } else { none },
+      )
     }
 
     if other.entry(day).fewest_left_out is some(left_out) { diary.note_outcome(day, left_out) }
   }
 
-  diary
-}
-
-// A copy that has just the days whose best outcome isn't what it was.
-pub fn Diary.since(self, before: Diary) -> Diary {
-  claim every day in 1..=31 {
-    if @entry(day).fewest_left_out == before.entry(day).fewest_left_out {
-      result.entry(day).fewest_left_out is none
-    } else {
-      result.entry(day).fewest_left_out == @entry(day).fewest_left_out
-    }
-  }
-
-  var diary = copy self
-  diary.entries.retain((day, entry) => entry.fewest_left_out != before.entry(day).fewest_left_out)
   diary
 }
 

@@ -40,7 +40,7 @@ live away = storage.slot(
   on.outside_change: follow_travels(),
 )
 
-// The earlier save as it was when a file was last loaded. The file took the place of its outcomes.
+// The last build set the earlier save aside here when it loaded a file. It's only read now.
 live superseded = storage.slot("superseded", Diary {}, area: :unsent)
 
 var is_recovered = false
@@ -52,7 +52,7 @@ var held_travels: Travels? = none
 live diary = @held_diary else @current.value
 
 // An earlier build's tab may still be open, and win a ribbon.
-pub live progress = @diary.with_outcomes_of(@earlier.value.since(@superseded.value))
+pub live progress = @diary.with_outcomes_of(@earlier.value).with_outcomes_of(@superseded.value)
 
 pub live visits = @held_travels else @away.value
 pub live is_salvaged = @progress.is_salvaged or @visits.is_salvaged
@@ -129,9 +129,9 @@ pub fn note_outcome(here: Neighborhood, arrows: [Arrow], left_out: Size) {
 }
 
 pub fn restore(backup: Backup) {
-  @earlier.read_again()
-  @superseded.set(@earlier.value)
-  change_diary(it => it = backup.diary())
+  read_again()
+  loaded = backup.diary(@progress)
+  change_diary(it => it = copy loaded)
   change_travels(it => it = backup.travels(it.won))
 }
 

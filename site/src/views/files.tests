@@ -166,7 +166,7 @@ test "after a load, each day has the better outcome and the file's arrows, in ev
   best: List<Text> = ["August 1, ribbon won", "August 2, 4 left out", "August 3, 4 left out"]
   expect first_outcomes(tab) == best and counts(tab)[0] == "1 of 31 ribbons"
   expect first_outcomes(other) == best and drawn(other) == "0-2"
-  expect [1, 2, 3].map(day => drawn_at(tab, "day={day}")) == ["", "0-2", "0-2 2-0"]
+  expect [1, 2, 3].map(day => drawn_at(tab, "day={day}")) == ["", "0-2", "0-2 2-6-0"]
   expect first_outcomes(tab) == best
 }
 

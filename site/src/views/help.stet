@@ -58,7 +58,7 @@ pub view Help(on.close) {
       </li>
       <li>
         <b>"To carry on in another browser, "</b>
-        "choose Save to a file in the calendar, and then Load from a file there. That replaces the browser's arrows and ribbons, but keeps the visits that it has won."
+        "choose Save to a file in the calendar, and then Load from a file there. A load keeps your ribbons and wins, and replaces your arrows with the file's."
       </li>
     </ul>
     <details>

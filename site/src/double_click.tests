@@ -1,5 +1,6 @@
 // The first click of two may close a dialog, and leave the second over the map or a button.
-import test_tabs { BrowserTab, css, open_blank_tab, wait }
+import random
+import test_tabs { BoundingBox, BrowserTab, css, open_blank_tab, wait }
 import ./player { drawn, title_of, type_initials }
 import ./point { Point }
 import ./save { open_day }
@@ -19,10 +20,7 @@ fn open_on(device: Device, address: Str) -> BrowserTab {
   tab
 }
 
-fn middle_of(tab: BrowserTab, target: Str) -> Point {
-  box = tab.bounding_box(target)
-  Point(box.x + box.width / 2.0, box.y + box.height / 2.0)
-}
+fn middle_of(box: BoundingBox) -> Point { Point(box.x + box.width / 2.0, box.y + box.height / 2.0) }
 
 // Clicks or taps whatever is at this point of the window.
 fn press_at(tab: BrowserTab, device: Device, point: Point) {
@@ -42,7 +40,7 @@ fn press_at(tab: BrowserTab, device: Device, point: Point) {
 fn press_twice(tab: BrowserTab, device: Device, target: Str, gap: Duration) -> Point {
   tab.click(css("h1 + button"))
   wait(1s)
-  point = middle_of(tab, target)
+  point = middle_of(tab.bounding_box(target))
   press_at(tab, device, point)
   wait(gap)
   press_at(tab, device, point)
@@ -70,4 +68,74 @@ test "a double click on a series erases nothing, and chooses no house" {
   _ = press_twice(tab, :desktop, css(".series:first-child"), gap: each(80ms, 400ms))
   expect title_of(tab) == "Small Gentle 1"
   expect tab.count(css(".gift")) == 8 and tab.count(css(".giving")) == 0
+}
+
+// Points on each thing that closes the dialog: Close, some of its other buttons, and the backdrop,
+// over each of the page's buttons and at random.
+fn closers(tab: BrowserTab, device: Device, edit rng: random.Rng) -> List<Point> {
+  dialog = tab.bounding_box(css("dialog"))
+  var choices = tab.bounding_boxes(css(".day, .series"))
+    .filter(it => it.y + it.height < dialog.y + dialog.height)
+  rng.shuffle(edit choices)
+  choices.truncate(6)
+
+  scattered = List.filled_by(4, _ => {
+    BoundingBox {
+      x: F64(rng.below(device.width - 2)),
+      y: F64(rng.below(device.height - 2)),
+      width: 2.0,
+      height: 2.0,
+    }
+  })
+
+  behind = tab.bounding_boxes(css(".top button, footer button")) + scattered
+  outside = behind.filter(box => not box.overlaps(dialog))
+  ([tab.bounding_box(css("dialog header button"))] + choices + outside).map(middle_of)
+}
+
+// All that a second press might change.
+fn state_of(tab: BrowserTab) -> List<Text?> {
+  focused = tab.texts(css(":focus")).join("")
+  [tab.screen(), focused, tab.stored(:unsent, "diary"), tab.stored(:unsent, "travels")]
+}
+
+test "a second press on whatever closed a dialog changes nothing" {
+  set_time_limit(120s)
+  (device, opener) = (each(Device.all), each("h1 + button", ".top .icon"))
+  var rng = random.new(1)
+  tab = open_on(device, "/?day=2")
+  type_initials(tab, "ac ef db")
+  tab.click("Undo")
+  tab.click(css(opener))
+  wait(1s)
+  points = closers(tab, device, edit rng)
+  tab.press("escape")
+
+  // The backdrop is tried first, while Undo, Redo and Clear all have something to do.
+  for point in points.reversed() {
+    tab.click(css(opener))
+    wait(1s)
+    press_at(tab, device, point)
+    expect tab.count(css("dialog")) == 0
+    after_one = state_of(tab)
+    wait(if rng.chance(0.5) { 80ms } else { 400ms })
+    wobble = if device == :phone { 6.0 } else { 0.0 }
+    press_at(tab, device, Point(point.x, max(point.y - wobble, 1.0)))
+    expect state_of(tab) == after_one
+    wait(1s)
+  }
+}
+
+test "quick play works straight after a dialog has closed" {
+  device = each(Device.all)
+  tab = open_on(device, "/?day=2")
+  tab.click("August 2")
+  wait(1s)
+  press_at(tab, device, middle_of(tab.bounding_box("Close")))
+  for house in [4, 5, 5, 3] {
+    press_at(tab, device, middle_of(tab.bounding_box(css("#spot-{house} .yard"))))
+  }
+
+  type_initials(tab, "ac")
+  expect drawn(tab) == "0-2 4-5 5-3"
 }

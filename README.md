@@ -20,6 +20,8 @@ It's written in Stet, whose pages are experimental. It has been tried only in Ch
 - **Hint** shows an arrow to draw next, or one of yours that's in the way.
 - **Send the baskets** whenever you like. Leaving nobody out wins that day's ribbon.
 
+A double click or tap that closes the calendar or the help counts once: for about 0.6 seconds, the page ignores a press within 40 pixels of the first. Keys, and presses anywhere else, work at once.
+
 A day's address, such as `?day=12`, gives everyone the same puzzle.
 
 ## Visits
@@ -131,6 +133,7 @@ These are only tested too. The referee (rules/referee.tests) lists every route a
 - Each kind of move is still there after Chromium is killed two seconds later. That's in test/crash.py. Every arrow, outcome and win comes back, whatever keys, buttons, days and series are chosen while waiting (test/play_after_crash.py, test/anything_after_crash.py). Held moves are saved when a slow disk answers, and the game plays with storage blocked (test/slow_or_blocked.py).
 - A file goes through Chromium's own download and chooser, even with every day and visit won. A load is still there after Chromium is killed two seconds later, and neither button acts before a crash's progress is back (test/crash_and_files.py). Other tabs follow a load.
 - An earlier build's save carries over whole, whether the player first draws, clears, sends or opens a day.
+- A second click or tap on whatever closed the calendar or the help changes nothing, up to 0.4 seconds later.
 - The buttons fit screens from 320 pixels wide upright, and from 568 on their side, with a mouse or by touch. On phones from 375 pixels wide, the title takes two lines at most, and Close stays in a dialog's top row. At 760 by 360, the buttons are beside the map, and 16 houses span at least 280 pixels of height. On a phone either way up, the calendar opens with a visit's series in view.
 
 ## The code

@@ -9,6 +9,7 @@ import ./views/calendar { Calendar }
 import ./views/help { Help, Notice }
 import ./views/prize { Prize }
 import ./views/produce { Zucchini }
+import ./views/shield { Shield }
 import ./views/toolbar { Toolbar }
 
 // Only a file that has been read whole takes the place of any progress.
@@ -35,6 +36,7 @@ view Page() {
       if game.is_won { <Prize/> }
     </main>
     <Toolbar/>
+    <Shield/>
     if @popup == :calendar { <Calendar on.close={@popup = none}/> }
     if @popup == :help { <Help on.close={@popup = none}/> }
   </div>

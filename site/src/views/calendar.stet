@@ -8,9 +8,15 @@ import ../save
 import ./files { FileButtons }
 import ./prize { Ribbon }
 import ./produce { Zucchini }
+import ./shield
 
 pub view Calendar(on.close) {
-  <dialog.Dialog class="calendar" aria-label="August" on.close={on.close()}>
+  <dialog.Dialog
+    class="calendar"
+    aria-label="August"
+    on.close={on.close()}
+    on.click={shield.raise(event)}
+  >
     <header>
       <h2>"August"</h2>
       <p>"{save.progress.ribbon_count()} of {last_day} ribbons"</p>

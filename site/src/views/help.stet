@@ -6,6 +6,7 @@ import ../point { svg_points }
 import ../rules/town { House }
 import ./cottage { Cottage, WishList, garden }
 import ./produce { Basket }
+import ./shield
 
 const example = House { name: "Ivy", surplus: :tomato, wishes: [:corn, :eggplant] }
 
@@ -23,7 +24,12 @@ pub view Notice() {
 }
 
 pub view Help(on.close) {
-  <dialog.Dialog class="help" aria-label="How to play" on.close={on.close()}>
+  <dialog.Dialog
+    class="help"
+    aria-label="How to play"
+    on.close={on.close()}
+    on.click={shield.raise(event)}
+  >
     <header>
       <h2>"How to play"</h2>
       <button on.click={on.close()}>"Close"</button>

@@ -1,9 +1,9 @@
 // The first click of two may close a dialog, and leave the second over the map or a button.
 import random
 import test_tabs { BoundingBox, BrowserTab, css, open_blank_tab, wait }
-import ./player { drawn, title_of, type_initials }
-import ./point { Point }
-import ./save { open_day }
+import ../player { drawn, title_of, type_initials }
+import ../point { Point }
+import ../save { open_day }
 
 with test_tabs
 
@@ -74,8 +74,8 @@ test "a double click on a series erases nothing, and chooses no house" {
 // over each of the page's buttons and at random.
 fn closers(tab: BrowserTab, device: Device, edit rng: random.Rng) -> List<Point> {
   dialog = tab.bounding_box(css("dialog"))
-  var choices = tab.bounding_boxes(css(".day, .series"))
-    .filter(it => it.y + it.height < dialog.y + dialog.height)
+  buttons = tab.bounding_boxes(css("dialog header button, .day, .series"))
+  var choices = buttons[1..].filter(box => box.y + box.height < dialog.y + dialog.height)
   rng.shuffle(edit choices)
   choices.truncate(6)
 
@@ -90,7 +90,7 @@ fn closers(tab: BrowserTab, device: Device, edit rng: random.Rng) -> List<Point>
 
   behind = tab.bounding_boxes(css(".top button, footer button")) + scattered
   outside = behind.filter(box => not box.overlaps(dialog))
-  ([tab.bounding_box(css("dialog header button"))] + choices + outside).map(middle_of)
+  ([buttons[0]] + choices + outside).map(middle_of)
 }
 
 // All that a second press might change.

@@ -1,6 +1,6 @@
 import random
-import test_tabs { css, open_tab, role }
-import ./player { drawn, type_initials }
+import test_tabs { BrowserTab, css, open_tab, role }
+import ./player { click_spots, drag, drawn, type_initials }
 import ./puzzles/august { puzzle_for }
 import ./puzzles/puzzle { Puzzle }
 import ./puzzles/series { Series, samples_of }
@@ -171,6 +171,66 @@ test "a hint marks the map until the next move" with test_tabs {
   expect tab.count(css(".hint")) == 0
   tab.press("?")
   expect tab.attribute(css(".hint.erase"), "data-stops") == "1-0"
+}
+
+// Asks for a hint, and returns the stops of the route that it lights.
+fn ask_for_hint(tab: BrowserTab) -> List<Int> {
+  tab.press("?")
+  stops = tab.attribute(css(".hint.draw"), "data-stops") else panic("there's nothing to draw")
+  stops.split('-').list().filter_map(stop => stop.to_int())
+}
+
+fn follow_by_typing(tab: BrowserTab, count: Int) {
+  for _ in 0..count {
+    stops = ask_for_hint(tab)
+    for house in [stops[0], stops[stops.size - 1]] {
+      tab.press("abcdefghijklmnop"[house..house + 1])
+    }
+  }
+}
+
+// The next hint lights another route from Ada to Fay than the usual rule takes.
+fn before_the_twelfth_hint() -> BrowserTab {
+  tab = open_tab("/?day=28")
+  type_initials(tab, "eh")
+  follow_by_typing(tab, 11)
+  tab
+}
+
+const lit_route = "0-20-5"
+const usual_route = "0-18-5"
+
+fn adas_route(tab: BrowserTab) -> Text? { tab.attribute(css("#gift-0"), "data-stops") }
+
+test "typing or tapping a hint's two houses draws the route that it lit" with test_tabs {
+  tab = before_the_twelfth_hint()
+  tab.click("Hint")
+  expect tab.texts(role(:status)) == ["Only Fay can still take Ada's tomatoes."]
+  expect tab.attribute(css(".hint"), "data-stops") == lit_route
+  if each(true, false) { type_initials(tab, "af") } else { click_spots(tab, [0, 5]) }
+  expect adas_route(tab) == lit_route
+  follow_by_typing(tab, 3)
+  expect tab.texts(css(".tally b")) == ["16/16"]
+}
+
+test "with no hint showing, the same houses are joined by the usual rule" with test_tabs {
+  tab = before_the_twelfth_hint()
+  if each(true, false) {
+    tab.reload()
+  } else {
+    type_initials(tab, "? af")
+    tab.click("Undo")
+  }
+
+  type_initials(tab, "af")
+  expect adas_route(tab) == usual_route
+}
+
+test "a drag, or choosing crossings, takes the player's own route after a hint" with test_tabs {
+  tab = before_the_twelfth_hint()
+  tab.click("Hint")
+  if each(true, false) { drag(tab, [0, 18, 5]) } else { click_spots(tab, [0, 18, 5]) }
+  expect adas_route(tab) == usual_route
 }
 
 test "there's no hint while the baskets are out, or once everyone's in a loop" with test_tabs {

@@ -41,9 +41,14 @@ test "a hint passes over a harmless route when two others are in the way" {
     == "Dot's arrow goes to the right house, but try another route."
 }
 
+// It draws as a player does, by choosing just the two houses.
 fn follow(hint: Hint, edit plan: Plan) {
   match hint.advice {
-    :draw => plan.draw(hint.arrow)
+    :draw => {
+      stroke = Stroke(hint.arrow.giver()).choosing(hint.arrow.receiver(), plan)
+      plan = plan.adding(stroke?.gifts else [])
+      expect plan.arrows.has(hint.arrow)
+    }
     :erase => plan.erase(hint.arrow.giver())
   }
 }

@@ -15,9 +15,9 @@ It's written in Stet, whose pages are experimental. It has been tried only in Ch
 ## How to play
 
 - **Draw** by dragging from a house to one that wants its basket, and on round the loop. Or tap the giver and then the receiver, or type their initials.
-- **Choose a route** by going over the stone crossings. Arrows may meet at a crossing, but can't share a path or cut through a yard. If you tap or type just the two houses, the arrow takes the route that pushes the fewest arrows aside, and of those the one with the fewest paths. The giver's old arrow and the one that the receiver was getting don't count, and no arrow is ever moved to make room. A drag along a path takes that path.
+- **Choose a route** by going over the stone crossings. Arrows may meet at a crossing, but can't share a path or cut through a yard. If you tap or type just the two houses, the arrow takes the route that pushes the fewest arrows aside, and of those the one with the fewest paths. The giver's old arrow and the one that the receiver was getting don't count, and no arrow is ever moved to make room. The one exception is after a hint, while it lights an arrow to draw: its two houses are then joined by the lit route. A drag along a path takes that path.
 - **Erase** an arrow by tapping it, or by choosing its giver and pressing Delete. A new arrow replaces any that has its giver, its receiver or one of its paths, and the page says whose gave way. An unwanted gift can be drawn, but it's marked, and its loop won't trade.
-- **Hint** shows an arrow to draw next, or one of yours that's in the way.
+- **Hint** shows an arrow to draw next, or one of yours that's in the way, which you then erase.
 - **Send the baskets** whenever you like. Leaving nobody out wins that day's ribbon.
 
 A double click or tap that closes the calendar or the help counts once: for about 0.6 seconds, the page ignores a press within 40 pixels of the first. Keys, and presses anywhere else, work at once.
@@ -86,7 +86,8 @@ The proofs cover the functions that work out each answer. **That the page gives 
 | Each house gives at most one basket and receives at most one, and no path is used twice in either direction. | rules/plan.stet | |
 | Every arrow runs along the paths from one house to another, and through nobody's yard. | rules/plan.stet | |
 | Any such arrow can be drawn, alone or among several. It removes just the arrows that have its giver, its receiver or one of its paths. | rules/plan.stet | Which arrows a gesture means |
-| Choosing two houses never pushes an arrow off its path when a free route joins them. No other route pushes fewer arrows aside, or as few with fewer paths. | rules/stroke.stet | That the route taken keeps to the paths, and that the search ends |
+| Choosing a lit arrow's two houses gives just that arrow. | rules/stroke.stet | That the page passes on the hint that it shows |
+| Choosing any other two houses never pushes an arrow off its path when a free route joins them. No other route pushes fewer arrows aside, or as few with fewer paths. | rules/stroke.stet | That the route taken keeps to the paths, and that the search ends |
 | Erasing removes that house's arrow and no other. | rules/plan.stet | Which arrow a tap is on |
 | The gifts that trade are exactly those in closed loops where every receiver wants what arrives. None is counted twice. | rules/trade.stet | |
 | The households left out are exactly those that receive nothing. None is counted twice, and nobody who gives a basket is among them. | rules/trade.stet | |
@@ -120,12 +121,12 @@ The proofs cover the functions that work out each answer. **That the page gives 
 These are only tested too. The referee (rules/referee.tests) lists every route and every way to win, and shares no code with the game's solver.
 
 - All 31 days have the houses, wishes, paths and places in puzzles/published.txt, both from the generator and on the page.
-- Each visit has its size, one answer and its level by the referee, differs from the rest of its series, and is the one that was published (puzzles/published.tests). Its hints are true and win it, from random scribbles, and from an empty map by choosing just their two houses. `stet test` tries numbers 1 to 20 and 999 of each series, and slow/visits.sh all of them.
+- Each visit has its size, one answer and its level by the referee, differs from the rest of its series, and is the one that was published (puzzles/published.tests). Its hints are true, and win it from random scribbles when they're drawn by choosing just their two houses. `stet test` tries numbers 1 to 20 and 999 of each series, and slow/visits.sh all of them.
 - Each visit opens within two seconds (slow/opening.py).
 - Playing a visit leaves August's sound save as it was. A visit's win outlasts playing it again, playing August, losing its arrows, another tab, an earlier build's tab and a crash (test/crash_on_visit.py).
 - Each day has just one answer to who gives to whom, by the referee. Over the month, no place on a wish list is much likelier than another to hold the answer.
 - On each day, the referee can reason out who gives to whom without guessing. How hard the routes are to choose isn't judged.
-- On each day, from random scribbles of every size, following the hints wins, and the referee agrees with all that they say. An arrow that's told to try another route really is in the way.
+- On each day, from random scribbles of every size, following the hints wins, with each arrow drawn by choosing just its two houses, and the referee agrees with all that they say. An arrow that's told to try another route really is in the way.
 - On each day, dragging along any route, or choosing its crossings, draws that arrow. Choosing two houses joins them by one of the referee's best routes, and doing so for each hint wins from an empty map without costing an arrow. That's tested on the rules, and the page's drags, taps and keys on a few days.
 - On each day, the solution's arrows can be tapped all along their lines, and a move's remark names every house that it leaves with no arrow. On the first, a touch that isn't finished changes nothing.
 - On the first two days, random sessions of drawing, erasing, undoing, sending, reloading, changing the day, and saving and loading a file show the same arrows, tally, zucchini and calendar as a plain model.

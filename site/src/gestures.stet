@@ -55,7 +55,8 @@ pub fn tap(spot: Spot) {
   }
 
   if spot == begun.giver() { return cancel() }
-  longer = begun.choosing(spot, game.plan) else {
+  lit = if game.hint is some(hint) and hint.advice == :draw { some(hint.arrow) } else { none }
+  longer = begun.choosing(spot, game.plan, lit) else {
     @prompt = remarks.on_no_way(game.town, begun.giver())
     return
   }

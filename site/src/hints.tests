@@ -45,7 +45,7 @@ test "a hint passes over a harmless route when two others are in the way" {
 fn follow(hint: Hint, edit plan: Plan) {
   match hint.advice {
     :draw => {
-      stroke = Stroke(hint.arrow.giver()).choosing(hint.arrow.receiver(), plan)
+      stroke = Stroke(hint.arrow.giver()).choosing(hint.arrow.receiver(), plan, lit: hint.arrow)
       plan = plan.adding(stroke?.gifts else [])
       expect plan.arrows.has(hint.arrow)
     }

@@ -34,11 +34,14 @@ pub fn Stroke.reaching(self, spot: Spot, plan: Plan) -> Stroke? {
 }
 
 // The stroke once `spot` has been chosen, by a tap or a key. It's none if there's no way there.
-pub fn Stroke.choosing(self, spot: Spot, plan: Plan) -> Stroke? {
+// `lit` is an arrow that a hint says to draw.
+pub fn Stroke.choosing(self, spot: Spot, plan: Plan, lit: Arrow? = none) -> Stroke? {
   if @trail.size > 1 or not plan.town.is_house(spot) { return @reaching(spot, plan) }
 
   // Two houses, with no crossing chosen between them, say nothing of the route.
-  Stroke { gifts: @gifts + [try @clearest_way_to(spot, plan)], trail: [spot] }
+  is_hinted = lit?.giver() == @giver() and lit?.receiver() == spot
+  way = try if is_hinted { copy lit } else { @clearest_way_to(spot, plan) }
+  Stroke { gifts: @gifts + [way], trail: [spot] }
 }
 
 // It joins the same houses, and pushes fewer arrows aside, or as many by a way that's no longer.
@@ -49,18 +52,31 @@ spec fn is_as_good(gift: Arrow, route: Arrow, plan: Plan) -> Bool {
       <= (plan.arrows.count(it => pushes_aside(route, it)), route.stops.size)
 }
 
-// `route` is any way to join the two houses.
-pub proof fn two_houses_are_joined_by_the_best_route(plan: Plan, route: Arrow) {
+pub proof fn a_hints_two_houses_are_joined_by_its_route(plan: Plan, lit: Arrow) {
+  require keeps_to_the_paths(lit, plan.town)
+  claim if Stroke(lit.giver()).choosing(lit.receiver(), plan, lit) returns stroke {
+    stroke?.gifts is some([gift]) and gift == lit
+  }
+}
+
+// `route` is any way to join the two houses, and any hint is about another pair.
+pub proof fn two_houses_are_joined_by_the_best_route(plan: Plan, route: Arrow, lit: Arrow?) {
   require keeps_to_the_paths(route, plan.town)
-  claim if Stroke(route.giver()).choosing(route.receiver(), plan) returns stroke {
+  require lit?.giver() != route.giver() or lit?.receiver() != route.receiver()
+  claim if Stroke(route.giver()).choosing(route.receiver(), plan, lit) returns stroke {
     stroke?.gifts is some([gift]) and is_as_good(gift, route, plan)
   }
 }
 
-pub proof fn no_arrow_is_pushed_off_its_path_if_a_route_is_free(plan: Plan, free: Arrow) {
+pub proof fn no_arrow_is_pushed_off_its_path_if_a_route_is_free(
+  plan: Plan,
+  free: Arrow,
+  lit: Arrow?,
+) {
   require keeps_to_the_paths(free, plan.town)
   require every other in plan.arrows { not pushes_aside(free, other) }
-  claim if Stroke(free.giver()).choosing(free.receiver(), plan) returns stroke {
+  require lit?.giver() != free.giver() or lit?.receiver() != free.receiver()
+  claim if Stroke(free.giver()).choosing(free.receiver(), plan, lit) returns stroke {
     stroke?.gifts is some(gifts)
       and if plan.adding(gifts) returns after {
         every other in plan.arrows {
@@ -71,7 +87,7 @@ pub proof fn no_arrow_is_pushed_off_its_path_if_a_route_is_free(plan: Plan, free
       }
   }
 
-  two_houses_are_joined_by_the_best_route(plan, free)
+  two_houses_are_joined_by_the_best_route(plan, free, lit)
 }
 
 // Takes back the arrow that has just been finished, as far as `spot`.

@@ -1,7 +1,7 @@
 #!/usr/bin/env python3
 """Measures the words on buttons as Chromium styles them, which a page test can't."""
 import contextlib, json, time
-from browser import ARROWS, killed_afterward, run_tests
+from browser import ARROWS, TITLE, killed_afterward, run_tests
 
 # For each word on a button that can be pressed: its contrast by WCAG's formula, and the pixels
 # between it and the nearer side of the button.
@@ -17,7 +17,7 @@ MEASURES = """{
   const found = [], texts = document.createTreeWalker(document.body, NodeFilter.SHOW_TEXT)
   for (let text; text = texts.nextNode();) {
     const holder = text.parentElement, button = holder.closest('button:enabled'), range = new Range()
-    if (!button || holder.getBoundingClientRect().width <= 1) continue
+    if (!button || !text.data.trim() || holder.getBoundingClientRect().width <= 1) continue
     range.selectNode(text)
     const inner = range.getBoundingClientRect(), outer = button.getBoundingClientRect()
     const ground = behind(holder)
@@ -67,4 +67,25 @@ def dismiss_can_be_read_and_pressed(profile):
             tab.expect(f"{DISMISS} == null", True)
 
 
-run_tests(dismiss_can_be_read_and_pressed)
+def every_button_can_be_read(profile):
+    def expect_legible():
+        found = measures(tab)
+        assert len(found) >= 3, found
+        assert not (poor := [it for it in found if it[1] < 4.5 or it[2] < 1]), poor
+
+    for scheme, width in [("light", 390), ("dark", 1280)]:
+        with with_notice(profile, scheme, width) as tab:
+            expect_legible()
+            tab.visit("/?day=1")
+            tab.type("ae ec ca bf fd db")
+            expect_legible()
+            tab.press("s")
+            tab.expect("document.querySelector('footer .primary').textContent", "On to August 2")
+            expect_legible()
+            for opener in [tab.run(TITLE), "How to play"]:
+                tab.click(opener)
+                expect_legible()
+                tab.click("Close")
+
+
+run_tests(dismiss_can_be_read_and_pressed, every_button_can_be_read)

@@ -135,6 +135,7 @@ These are only tested too. The referee (rules/referee.tests) lists every route a
 - A file goes through Chromium's own download and chooser, even with every day and visit won. A load is still there after Chromium is killed two seconds later, and neither button acts before a crash's progress is back (test/crash_and_files.py). Other tabs follow a load.
 - An earlier build's save carries over whole, whether the player first draws, clears, sends or opens a day.
 - A second click or tap on whatever closed the calendar or the help changes nothing, up to 0.4 seconds later.
+- The words on every button that can be pressed have a contrast of at least 4.5 to 1, and don't touch its sides, in light mode and dark (test/legible.py).
 - The buttons fit screens from 320 pixels wide upright, and from 568 on their side, with a mouse or by touch. On phones from 375 pixels wide, the title takes two lines at most, and Close stays in a dialog's top row. At 760 by 360, the buttons are beside the map, and 16 houses span at least 280 pixels of height. On a phone either way up, the calendar opens with a visit's series in view.
 
 ## The code

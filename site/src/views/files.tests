@@ -287,6 +287,15 @@ test "a file can be played on when nothing can be saved" {
   expect drawn(tab) == "0-2 4-5"
 }
 
+test "a file's outcome counts as none if it leaves out more than the day's houses" {
+  (count, words) = each((6, "6 left out"), (7, "not sent yet"), (999, "not sent yet"))
+  third = `[3,{"arrows":[{"stops":[0,2]},{"stops":[2,6,0]}],"fewest_left_out":4}]`
+  tab = open_tab("/")
+  load_file(tab, plain_file.replace(":6}]", ":{count}\}],{third}"))
+  expect first_outcomes(tab)[1..] == ["August 2, {words}", "August 3, 4 left out"]
+  expect drawn(tab) == "0-2" and not tab.is_visible(message)
+}
+
 const earlier_diary = `{"entries":[[1,{"fewest_left_out":0}],[2,{"fewest_left_out":3}]]}`
 
 const earlier_outcomes: List<Text> = [

@@ -2,6 +2,7 @@
 import test_tabs { BrowserTab, TabStorageArea, css, open_tab, wait }
 import ../backup { Backup, backup_in }
 import ../player { counts, drawn, title_of, type_initials }
+import ../puzzles/august { puzzle_for }
 import ../rules/sample { arrows }
 import ../save { message, open_day }
 import ../saved_visits { arrows_at, draw_first_arrow }
@@ -294,6 +295,47 @@ test "a file's outcome counts as none if it leaves out more than the day's house
   load_file(tab, plain_file.replace(":6}]", ":{count}\}],{third}"))
   expect first_outcomes(tab)[1..] == ["August 2, {words}", "August 3, 4 left out"]
   expect drawn(tab) == "0-2" and not tab.is_visible(message)
+}
+
+// Everywhere that an outcome can come from.
+type Source = file | current | earlier | superseded | damaged
+
+fn open_with_outcomes(source: Source, counts: [Int], browser: Str) -> BrowserTab {
+  tab = open_tab("/", browser: browser)
+  days = List
+    .filled_by(31, i => `[` + "{i + 1}" + `,{"fewest_left_out":` + "{counts[i]}" + `}]`)
+    .join(",")
+  match source {
+    :file => load_file(tab, `{"days":[` + days + `],"won":[],"stays":[],"open":{"day":1}}`)
+    :current => tab.store(:unsent, "diary", `{"entries":[` + days + `]}`)
+    :earlier => tab.store(:local, "diary", `{"entries":[` + days + `]}`)
+    :superseded => tab.store(:unsent, "superseded", `{"entries":[` + days + `]}`)
+    :damaged => tab.store(:unsent, "diary", `{"entries":[` + days + `],"latest_day":40}`)
+  }
+
+  tab.reload()
+  tab
+}
+
+test "on every day, an outcome from anywhere is shown and saved just if it's possible" {
+  set_time_limit(120s)
+  source = each(Source.all)
+  houses = List.filled_by(31, i => Int(puzzle_for(i + 1).solution.town.houses.size))
+  excesses = [0, 1, 1 << 32, 1 << 53]
+  for turn in 0..excesses.size {
+    counts = List.filled_by(31, i => houses[i] + excesses[(i + turn) % excesses.size])
+    tab = open_with_outcomes(source, counts, browser: "browser {turn}")
+    expect tab.is_visible(message) == (source == :damaged)
+    saved = read_back(save_file(tab))
+    tab.click("August 1")
+    for i, count in counts {
+      possible = if count <= houses[i] { Size.of(count) } else { none }
+      words = if possible is none { "not sent yet" } else { "{count} left out" }
+      expect tab.attribute(css(".day:nth-child({i + 1})"), "aria-label")
+        == "August {i + 1}, {words}"
+      expect saved.days.get(i + 1)?.fewest_left_out == possible
+    }
+  }
 }
 
 const earlier_diary = `{"entries":[[1,{"fewest_left_out":0}],[2,{"fewest_left_out":3}]]}`

@@ -49,6 +49,7 @@ The browser remembers each day's arrows and best outcome, each visit's win, and 
 - **Until the browser's disk answers,** a moment after the page opens, the game plays but its saving is held off. If progress comes back in that time, or another tab saves, that takes the place of what was done meanwhile, apart from any outcome or win. Whatever is still held when the page is left is dropped.
 - **An earlier build's save** carries over by itself. Once this build has saved August, only its best outcomes still count, so its arrows never come back, and a ribbon that's won in an old tab is kept. An earlier build doesn't see later progress. The build just before visits shares August's save with this one, and no earlier build can see or change a visit.
 - **In a damaged save,** each best outcome, each visit's win, each arrow and the last day or visit opened is kept or dropped on its own. August and the visits each have a text. If one can't be read at all, just that part starts afresh, apart from any outcomes in an earlier build's save. Before it saves over a damaged text, the page copies it to the key `diary.unread` or `travels.unread`, in the storage area where it was found.
+- **An outcome with more left out than the day has houses** counts as none, with no message, in a save or a file. A number too large to read, of 17 digits or so, is damage like any other.
 - **"Some of your saved progress couldn't be read"** shows above the map until the next move, after a reload too. A move is to draw, erase, clear, undo, redo or send, and not to open a day or a visit, or to ask for a hint. An arrow that can be read, but breaks the map's rules, is left off without that message.
 
 ## Carrying progress to another browser
@@ -107,6 +108,7 @@ The proofs cover the functions that work out each answer. **That the page gives 
 |-|-|-|
 | Drawing a saved plan's arrows on the same neighborhood brings them all back. | rules/plan.stet | That the neighborhood is the same |
 | Carrying over an earlier build's outcomes gives each day the better of the two saves', and changes no arrow or the last day opened. | diary.stet | Which save's arrows are used |
+| Dropping the outcomes that leave out more than a day's houses drops no other outcome, and no arrow. | diary.stet | Each day's count of houses, and that every save and file is held to it |
 | A save that can be read whole is used as it is, and any other is marked as damaged. A misspelled name isn't noticed: it's skipped, along with any wins that it held. | salvage.stet | The copy of the damaged text |
 | Of the days and visits that are found in a damaged save, just the ribbons and wins that can be read are kept. | salvage.stet | Finding them in the text, reading a visit's name, and the other parts that are kept |
 | A file that this build saves can always be read back. It gives each day's arrows and best outcome, the visits' arrows in their order, and the day or visit that was open, with no mark of damage. | backup.stet | That later builds can read it |

@@ -1,6 +1,6 @@
 // What's remembered between visits.
 import json { Json }
-import ./puzzles/august { Day, last_day }
+import ./puzzles/august { Day, house_count, last_day }
 import ./rules/arrow { Arrow }
 
 // `fewest_left_out` is none until the day's baskets have been sent.
@@ -91,6 +91,41 @@ pub fn Diary.with_outcomes_of(self, other: Diary) -> Diary {
     }
 
     if other.entry(day).fewest_left_out is some(left_out) { diary.note_outcome(day, left_out) }
+  }
+
+  diary
+}
+
+// A copy with no outcome that leaves out more than its day's houses, as an edited save may.
+pub fn Diary.without_impossible_outcomes(self) -> Diary {
+  claim every day: Day {
+    if @entry(day).fewest_left_out is some(count) and count > house_count(day) {
+      result.entry(day) == Entry { arrows: @entry(day).arrows }
+    } else {
+      result.entry(day) == @entry(day)
+    }
+  }
+
+  // No ribbon is lost.
+  claim every day: Day {
+    if @entry(day).fewest_left_out == 0 { result.entry(day).fewest_left_out == 0 }
+  }
+
+  claim result.latest_day == @latest_day and result.is_salvaged == @is_salvaged
+
+  var diary = copy self
+  for day in 1..=last_day {
+    invariant every it: Day {
+      if it < day and @entry(it).fewest_left_out is some(count) and count > house_count(it) {
+        diary.entry(it) == Entry { arrows: @entry(it).arrows }
+      } else {
+        diary.entry(it) == @entry(it)
+      }
+    }
+
+    if @entry(day).fewest_left_out is some(count) and count > house_count(day) {
+      diary.entries[day] = Entry { arrows: @entry(day).arrows }
+    }
   }
 
   diary

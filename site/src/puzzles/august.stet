@@ -22,6 +22,11 @@ pub table recipe_for(day: Day) -> Recipe {
   else    => Recipe { rows: [5, 6, 5, 6], crossings: 6, skill: :expert }
 }
 
+pub fn house_count(day: Day) -> Int {
+  recipe = recipe_for(day)
+  recipe.rows.sum() - recipe.crossings
+}
+
 pub fn puzzle_for(day: Day) -> Puzzle {
   var rng = random.stream(seed, day)
   loop {

@@ -24,6 +24,12 @@ A double click or tap that closes the calendar or the help counts once: for abou
 
 A day's address, such as `?day=12`, gives everyone the same puzzle.
 
+These must always hold:
+
+- Nothing that the player does, a load included, takes away a ribbon or a visit's win, or makes a day's best outcome worse, within the [limits](#limits) below.
+- Choosing a day or a series never changes the player's arrows.
+- From any arrows, following the hints by choosing just their houses wins. That's the giver and the receiver of an arrow to draw, or the giver and Delete for one to erase.
+
 ## Visits
 
 The calendar offers six series: Small (8 houses), Medium (12) and Large (16), each Gentle or Tricky. Each has neighborhoods numbered 1 to 999, which are played as a day is. A house has one to three wishes, never for its own crop.
@@ -31,7 +37,7 @@ The calendar offers six series: Small (8 houses), Medium (12) and Large (16), ea
 These must always hold:
 
 - Every neighborhood that can be visited can be won, has just one answer to who gives to whom, and is of the level that it says.
-- Nothing that's done on a visit changes August's puzzles, arrows or ribbons, and nothing that's done anywhere takes a visit's win away.
+- Nothing that's done on a visit changes August's puzzles, arrows or ribbons.
 
 The other rules:
 
@@ -48,7 +54,7 @@ The browser remembers each day's arrows and best outcome, each visit's win, and 
 - **A crash** loses nothing that was drawn, erased or won two seconds or more before it. That may take a moment to appear, and an address with no day or visit then goes on to the last one opened. Opening the page saves nothing, so a day or visit that the page is loaded at counts as the last one opened only after a move there.
 - **Until the browser's disk answers,** a moment after the page opens, the game plays but its saving is held off. If progress comes back in that time, or another tab saves, that takes the place of what was done meanwhile, apart from any outcome or win. Whatever is still held when the page is left is dropped.
 - **An earlier build's save** carries over by itself. Once this build has saved August, only its best outcomes still count, so its arrows never come back, and a ribbon that's won in an old tab is kept. An earlier build doesn't see later progress. The build just before visits shares August's save with this one, and no earlier build can see or change a visit.
-- **In a damaged save,** each best outcome, each visit's win, each arrow and the last day or visit opened is kept or dropped on its own. August and the visits each have a text. If one can't be read at all, just that part starts afresh, apart from any outcomes in an earlier build's save. Before it saves over a damaged text, the page copies it to the key `diary.unread` or `travels.unread`, in the storage area where it was found.
+- **In a damaged save,** each best outcome, each visit's win, each arrow and the last day or visit opened is kept or dropped on its own, but see Limits for a misspelled name. August and the visits each have a text. If one can't be read at all, just that part starts afresh, apart from any outcomes in an earlier build's save. Before it saves over a damaged text, the page copies it to the key `diary.unread` or `travels.unread`, in the storage area where it was found.
 - **An outcome with more left out than the day has houses** counts as none, with no message, in a save or a file. A number too large to read, of 17 digits or so, is damage like any other.
 - **"Some of your saved progress couldn't be read"** shows above the map until the next move, after a reload too. A move is to draw, erase, clear, undo, redo or send, and not to open a day or a visit, or to ask for a hint. An arrow that can be read, but breaks the map's rules, is left off without that message.
 
@@ -63,7 +69,7 @@ These must always hold:
 
 The other rules:
 
-- **A visit's win outlasts a load.** The file's wins are added to the browser's, since nothing may take one away. The arrows that won it go, unless the file has them.
+- **A visit's win outlasts a load.** The file's wins are added to the browser's, so none is lost. The arrows that won it go, unless the file has them.
 - **Each day gets the better of the file's best outcome and the browser's.** Fewer left out is better, and any outcome beats none. The browser's include an earlier build's, even those that the last build set aside when it loaded a file, under the key `superseded`.
 - **The arrows become just the file's,** and Undo can't bring the others back. A load isn't part of playing a visit, so it replaces August's arrows even while one is open.
 - **After a load,** the calendar closes, and the page opens the file's day or visit with nothing to undo. Any message about a damaged save goes, and the damaged text is copied as usual. Other tabs follow, each in its own neighborhood, and a load outlasts a crash as a move does.
@@ -72,9 +78,12 @@ The other rules:
 
 ## Limits
 
-- There's one save for the whole month and one for all the visits, so two tabs that save at the same instant may lose that instant's change, even in different neighborhoods.
-- A visit's puzzle is made as it opens. The slowest, which are in Large Tricky, took up to 1.2 seconds in a desktop's Chromium. None has been timed on a phone.
-- It can't be played with a screen reader. Houses, crossings and remarks have words, but the arrows on the map and a hint's route don't.
+- **Two tabs that save at the same instant** may lose that instant's change, even a ribbon or a win, and even in different neighborhoods. There's one save for the whole month and one for all the visits.
+- **A misspelled name in the browser's save** isn't noticed as damage. It's skipped with no message, along with any ribbons or wins that it held. In a file, it's refused.
+- **A visit can be slow to open on a slow device,** since its puzzle is made as it opens. The slowest, Large Tricky 384, took 1.2 seconds in a desktop's Chromium, and 3.8 and 5.9 with the processor slowed four and six times. None has been timed on a phone.
+- **A win that's still held when the page is left** isn't saved. That lasts about a tenth of a second after the page opens, or for as long as a slow disk takes to answer.
+- **A tab that still runs the last build** keeps its old ways, so a load there can take ribbons away.
+- **It can't be played with a screen reader.** Houses, crossings and remarks have words, but the arrows on the map and a hint's route don't.
 
 ## The rules, and how they're kept
 
@@ -113,7 +122,7 @@ The proofs cover the functions that work out each answer. **That the page gives 
 | Of the days and visits that are found in a damaged save, just the ribbons and wins that can be read are kept. | salvage.stet | Finding them in the text, reading a visit's name, and the other parts that are kept |
 | A file that this build saves can always be read back. It gives each day's arrows and best outcome, the visits' arrows in their order, and the day or visit that was open, with no mark of damage. | backup.stet | That later builds can read it |
 | A load takes no win away, and makes no day's outcome worse. Each day has the better of the file's outcome and the browser's, and just the file's arrows. The visits' wins are just the file's and the browser's. | backup.stet | That all of the browser's outcomes are found |
-| Nothing is stored but by the two functions that hold a change after a crash. | app.stet | That they hold it for long enough |
+| No text is written to the browser's storage but by the two functions that hold a change after a crash. | app.stet | That they hold it for long enough |
 | Making a file stores nothing in the browser. Reading one stores nothing unless it has been read whole. | views/files.stet, app.stet | Which files are refused, that the calendar stores nothing after a refusal, and that the map and Undo stay as they were |
 
 **Every neighborhood has a planted solution that includes all the houses.** That's checked at run time, each time a neighborhood is made, and it's proved that none can exist without passing the check (puzzles/puzzle.stet). That the generator finds one is only tested, for all 31 days and all 5,994 visits.
@@ -124,7 +133,7 @@ These are only tested too. The referee (rules/referee.tests) lists every route a
 
 - All 31 days have the houses, wishes, paths and places in puzzles/published.txt, both from the generator and on the page.
 - Each visit has its size, one answer and its level by the referee, differs from the rest of its series, and is the one that was published (puzzles/published.tests). Its hints are true, and win it from random scribbles when they're drawn by choosing just their two houses. `stet test` tries numbers 1 to 20 and 999 of each series, and slow/visits.sh all of them.
-- Each visit opens within two seconds (slow/opening.py).
+- Each visit opens within two seconds on a desktop (slow/opening.py).
 - Playing a visit leaves August's sound save as it was. A visit's win outlasts playing it again, playing August, losing its arrows, another tab, an earlier build's tab and a crash (test/crash_on_visit.py).
 - Each day has just one answer to who gives to whom, by the referee. Over the month, no place on a wish list is much likelier than another to hold the answer.
 - On each day, the referee can reason out who gives to whom without guessing. How hard the routes are to choose isn't judged.

@@ -1,5 +1,7 @@
 # Reviews
 
+The ticket that followed these two reviews mended their three bugs, and settled their five questions. README.md says what holds today.
+
 ## 2027-01-08, of d703278
 
 One bug was found. All of this was seen in the built page, in Chromium.

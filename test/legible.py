@@ -16,8 +16,9 @@ MEASURES = """{
   const behind = it => it ? [...behind(it.parentElement), getComputedStyle(it).backgroundColor] : []
   const found = [], texts = document.createTreeWalker(document.body, NodeFilter.SHOW_TEXT)
   for (let text; text = texts.nextNode();) {
-    const holder = text.parentElement, button = holder.closest('button:enabled'), range = new Range()
+    const holder = text.parentElement, button = holder.closest('button:enabled')
     if (!button || !text.data.trim() || holder.getBoundingClientRect().width <= 1) continue
+    const range = new Range()
     range.selectNode(text)
     const inner = range.getBoundingClientRect(), outer = button.getBoundingClientRect()
     const ground = behind(holder)
@@ -35,8 +36,10 @@ DISMISS = "document.querySelector('#notices button')"
 def with_notice(profile, scheme, width=390):
     """Gives a tab where a move couldn't be saved."""
     with killed_afterward(f"{profile}/{scheme}{width}") as tab:
-        tab.call("Emulation.setDeviceMetricsOverride", width=width, height=700, deviceScaleFactor=1, mobile=False)
-        tab.call("Emulation.setEmulatedMedia", features=[{"name": "prefers-color-scheme", "value": scheme}])
+        size = {"width": width, "height": 700, "deviceScaleFactor": 1, "mobile": False}
+        tab.call("Emulation.setDeviceMetricsOverride", **size)
+        mode = {"name": "prefers-color-scheme", "value": scheme}
+        tab.call("Emulation.setEmulatedMedia", features=[mode])
         tab.visit("/?day=2")
         tab.run("Storage.prototype.setItem = () => { throw new DOMException('', 'SecurityError') }")
         tab.type("ac")
@@ -59,11 +62,11 @@ def dismiss_can_be_read_and_pressed(profile):
         with with_notice(profile, scheme) as tab:
             expect_legible()
             box = json.loads(tab.run(f"JSON.stringify({DISMISS}.getBoundingClientRect())"))
-            mouse = {"x": box["x"] + box["width"] / 2, "y": box["y"] + box["height"] / 2, "button": "left"}
+            mouse = {"x": box["x"] + 10, "y": box["y"] + 10, "button": "left", "clickCount": 1}
             for step in ["mouseMoved", "mousePressed"]:
-                tab.call("Input.dispatchMouseEvent", type=step, clickCount=1, **mouse)
+                tab.call("Input.dispatchMouseEvent", type=step, **mouse)
                 expect_legible()
-            tab.call("Input.dispatchMouseEvent", type="mouseReleased", clickCount=1, **mouse)
+            tab.call("Input.dispatchMouseEvent", type="mouseReleased", **mouse)
             tab.expect(f"{DISMISS} == null", True)
 
 

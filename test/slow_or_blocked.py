@@ -8,7 +8,8 @@ REFUSE = "() => { throw new DOMException('', 'SecurityError') }"
 BLOCKS = [
     f"Storage.prototype.setItem = {REFUSE}",
     f"IDBFactory.prototype.open = {REFUSE}",
-    f"for (it of ['localStorage', 'indexedDB']) Object.defineProperty(window, it, {{ get: {REFUSE} }})",
+    "for (const name of ['localStorage', 'indexedDB'])"
+    f" Object.defineProperty(window, name, {{ get: {REFUSE} }})",
 ]
 
 
@@ -57,6 +58,8 @@ def the_game_plays_with_storage_blocked(folder):
             tab.visit("/")
             tab.expect("location.search", "?day=1")
             tab.type("ae ec ca bf fd db s")
+            if "Storage" in block:
+                tab.expect("document.querySelector('#notices button')?.textContent", "Dismiss")
             tab.click("August 1")
             tab.expect(RIBBONS, "1 of 31 ribbons")
 

@@ -52,7 +52,10 @@ var held_travels: Travels? = none
 live diary = @held_diary else @current.value
 
 // An earlier build's tab may still be open, and win a ribbon.
-pub live progress = @diary.with_outcomes_of(@earlier.value).with_outcomes_of(@superseded.value).without_impossible_outcomes()
+pub live progress = @diary
+  .with_outcomes_of(@earlier.value)
+  .with_outcomes_of(@superseded.value)
+  .without_impossible_outcomes()
 
 pub live visits = @held_travels else @away.value
 pub live is_salvaged = @progress.is_salvaged or @visits.is_salvaged

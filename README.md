@@ -80,7 +80,7 @@ The other rules:
 
 - **Two tabs that save at the same instant** may lose that instant's change, even a ribbon or a win, and even in different neighborhoods. There's one save for the whole month and one for all the visits.
 - **A misspelled name in the browser's save** isn't noticed as damage. It's skipped with no message, along with any ribbons or wins that it held. In a file, it's refused.
-- **A visit can be slow to open on a slow device,** since its puzzle is made as it opens. The slowest, Large Tricky 384, took 1.2 seconds in a desktop's Chromium, and 3.8 and 5.9 with the processor slowed four and six times. None has been timed on a phone.
+- **A visit can be slow to open on a slow device,** since its puzzle is made as it opens. The slowest, which are in Large Tricky, took up to 1.4 seconds in a desktop's Chromium. With the processor slowed four and six times, number 384 took 3.8 and 5.9. None has been timed on a phone.
 - **A win that's still held when the page is left** isn't saved. That lasts about a tenth of a second after the page opens, or for as long as a slow disk takes to answer.
 - **A tab that still runs the last build** keeps its old ways, so a load there can take ribbons away.
 - **It can't be played with a screen reader.** Houses, crossings and remarks have words, but the arrows on the map and a hint's route don't.

@@ -1,5 +1,5 @@
 import test_tabs { BrowserTab, css, open_blank_tab, open_tab, wait }
-import ./player { drag, drawn, title_of, type_initials }
+import ./player { Device, choose_file, drag, drawn, open_on, phone, title_of, type_initials }
 import ./puzzles/august { puzzle_for }
 import ./puzzles/series { Series }
 
@@ -77,15 +77,6 @@ test "the last day can be won by dragging on an upright screen" {
   expect tab.count(css(".heart")) == 16 and tab.is_visible("On to August 1")
 }
 
-// A touch screen has larger buttons and text than a narrow window does.
-fn open_phone(day: Int, width: Int) -> BrowserTab {
-  tab = open_blank_tab()
-  tab.add_touch_screen()
-  tab.resize(width, 800)
-  tab.visit("/?day={day}")
-  tab
-}
-
 // On a phone, a line of the title is from 14 to 17 pixels high.
 fn has_short_title(tab: BrowserTab) -> Bool { tab.bounding_box(css("h1")).height <= 34.0 }
 
@@ -94,10 +85,12 @@ fn is_close_in_top_row(tab: BrowserTab) -> Bool {
   heading.y < close.y + close.height / 2.0 < heading.y + heading.height
 }
 
-test "on a phone, the title takes two lines at most" { expect has_short_title(open_phone(28, 390)) }
+test "on a phone, the title takes two lines at most" {
+  expect has_short_title(open_on(phone, "/?day=28"))
+}
 
 test "on a phone, Close is in the calendar's top row" {
-  tab = open_phone(1, 390)
+  tab = open_on(phone, "/?day=1")
   tab.click("August 1")
   expect is_close_in_top_row(tab)
 }
@@ -147,8 +140,7 @@ test "the longest name of a visit fits a phone's top row" {
 
 test "each series can be reached from the calendar on the narrowest phone" {
   set_time_limit(120s)
-  tab = open_phone(1, 320)
-  tab.resize(320, 568)
+  tab = open_on(Device { ..phone, width: 320, height: 568 }, "/?day=1")
   for series in Series.all {
     tab.tap(css("h1 + button"))
     expect_buttons_fit(tab, 320)
@@ -160,8 +152,7 @@ test "each series can be reached from the calendar on the narrowest phone" {
 
 test "on a phone held sideways, the map is drawn 280 pixels high, and every button is in view" {
   set_time_limit(120s)
-  tab = open_phone(1, 760)
-  tab.resize(760, 360)
+  tab = open_on(Device { ..phone, width: 760, height: 360 }, "/?day=1")
   is_damaged = each(false, true)
   if is_damaged { tab.store(:unsent, "travels", "[") }
   tab.visit(if is_damaged { "/?visit=large-tricky-999" } else { "/?day=31" })
@@ -195,17 +186,14 @@ test "on a phone, the calendar opens with a visit's series in view, and its butt
   set_time_limit(120s)
   (width, height) = each((760, 360), (320, 600), (568, 320))
   (slug, label) = each(("large-tricky-7", "Large Tricky"), ("small-gentle-1", "Small Gentle"))
-  tab = open_phone(1, width)
-  tab.resize(width, height)
-  tab.visit("/?visit={slug}")
+  tab = open_on(Device { ..phone, width, height }, "/?visit={slug}")
   tab.tap(css("h1 + button"))
   expect_in_view(tab, "dialog", width, height)
   expect shows_in_dialog(tab, "{label}, 0 won")
   expect_buttons_fit(tab, width)
   expect not tab.overflows_horizontally(css("dialog button"))
 
-  tab.add_file("hello.json", "application/json", "hello")
-  tab.type(css("input[type=file]"), "hello.json")
+  choose_file(tab, "hello")
   expect shows_in_dialog(tab, css("#refusal"))
   expect shows_in_dialog(tab, "Save to a file") and shows_in_dialog(tab, "Load from a file")
   tab.tap("Save to a file")

@@ -1,31 +1,17 @@
 // What's saved of visits. What a crash leaves is tested in test/crash.py.
 import json
-import test_tabs { BrowserTab, TabStorageArea, css, open_tab }
-import ./player { choose_series, counts, draw_arrows, drawn, title_of, type_initials }
+import test_tabs { TabStorageArea, css, open_tab }
+import ./player {
+  arrows_at, choose_series, counts, damage_message, draw_arrows, draw_first_arrow, drawn, open_day,
+  solution, title_of, type_initials, win,
+}
 import ./puzzles/series { Number, Visit }
 import ./rules/arrow { Arrow }
-import ./save { message, open_day }
-import ./visits { win }
 
 with test_tabs
 
 // The page wrote this before there were visits. It has a ribbon, and Ada's arrow to Cy on August 2.
 const diary_before = `{"entries":[[1,{"arrows":[],"fewest_left_out":0}],[2,{"arrows":[{"stops":[0,2]}]}]],"latest_day":2,"is_salvaged":false}`
-
-fn solution(number: Number) -> List<Arrow> {
-  Visit { series: :small_gentle, number }.puzzle().solution.arrows
-}
-
-// Opens that number of Small Gentle, and counts its arrows.
-pub fn arrows_at(tab: BrowserTab, number: Number) -> Int {
-  tab.visit("/?visit=small-gentle-{number}")
-  tab.count(css(".gift"))
-}
-
-pub fn draw_first_arrow(tab: BrowserTab, number: Number) {
-  expect arrows_at(tab, number) == 0
-  draw_arrows(tab, solution(number)[..1])
-}
 
 test "arrows are kept for the 20 visits with the latest moves, and a win for good" {
   set_time_limit(5m)
@@ -149,7 +135,7 @@ test "earlier progress carries over, and a visit's damaged arrow costs nothing e
   tab = open_tab("/")
   tab.store(each(TabStorageArea.local, :unsent), "diary", diary_before, is_heard: false)
   tab.visit("/")
-  expect title_of(tab) == "August 2" and drawn(tab) == "0-2" and not tab.is_visible(message)
+  expect title_of(tab) == "August 2" and drawn(tab) == "0-2" and not tab.is_visible(damage_message)
   expect counts(tab)[0] == "1 of 31 ribbons"
   for number in 1..=2 { win(tab, "small-gentle-{number}") }
 
@@ -157,7 +143,7 @@ test "earlier progress carries over, and a visit's damaged arrow costs nothing e
   first = `"number":1},"arrows":[{"stops":[`
   damaged = sound.replace(first, "{first}-1,")
   tab.store(:unsent, "travels", damaged, is_heard: false)
-  expect arrows_at(tab, 1) == 7 and arrows_at(tab, 2) == 8 and tab.is_visible(message)
+  expect arrows_at(tab, 1) == 7 and arrows_at(tab, 2) == 8 and tab.is_visible(damage_message)
   open_day(tab, 2)
   expect drawn(tab) == "0-2" and counts(tab)[..2] == ["1 of 31 ribbons", "2 won"]
   expect tab.stored(:unsent, "travels.unread") == damaged
@@ -171,8 +157,8 @@ test "whichever save is damaged, it's copied, and a move anywhere ends the messa
   choose_series(tab, "Small Gentle")
   if each(true, false) { open_day(tab, 2) }
   tab.reload()
-  expect tab.is_visible(message)
+  expect tab.is_visible(damage_message)
   tab.press("s")
   tab.reload()
-  expect not tab.is_visible(message) and tab.stored(area, "{key}.unread") == "["
+  expect not tab.is_visible(damage_message) and tab.stored(area, "{key}.unread") == "["
 }

@@ -1,10 +1,9 @@
 // Plays random sessions on the page and on a plain model, and compares them after each move.
 import random
 import test_tabs { BrowserTab, css, open_tab, wait }
-import ./player { drawn, houses_showing }
+import ./player { drawn, houses_showing, load_file, open_day, save_file, title_of }
 import ./puzzles/august { puzzle_for }
 import ./rules/referee { Route, routes_in, wins_in }
-import ./views/files { load_file, save_file }
 
 // Both of the days that are played have this many.
 const house_count = 6
@@ -130,8 +129,8 @@ fn play(move: Move, tab: BrowserTab, edit model: Model) {
       model.forget_history()
     }
     :switch_day => {
-      tab.click("August {model.day}")
-      tab.click(css(".day:nth-child({3 - model.day})"))
+      expect title_of(tab) == "August {model.day}"
+      open_day(tab, 3 - model.day)
       model.forget_history()
     }
 

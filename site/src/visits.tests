@@ -1,21 +1,11 @@
 // Getting to a visit, and playing it.
 import json
-import test_tabs { BrowserTab, css, open_tab, wait }
-import ./player { choose_series, counts, draw_arrows, drawn, title_of, type_initials }
+import test_tabs { css, open_tab, wait }
+import ./player { choose_series, counts, draw_arrows, drawn, title_of, type_initials, win }
 import ./puzzles/series { Series, Visit }
 import ./travels { Travels }
 
 with test_tabs
-
-// Opens the visit, draws its solution and sends the baskets.
-pub fn win(tab: BrowserTab, slug: Str) {
-  visit = Visit.from_slug(slug) else panic("there's no such visit")
-  if tab.address() != "/?visit={slug}" { tab.visit("/?visit={slug}") }
-  tab.set_frame_rate(1)
-  draw_arrows(tab, visit.puzzle().solution.arrows)
-  tab.click("Send the baskets")
-  wait(6s)
-}
 
 test "the calendar offers each series, and Back returns from one" {
   tab = open_tab("/")

@@ -1,42 +1,16 @@
 // Saving to a file, and loading from one. What a crash leaves is tested in test/crash_and_files.py.
 import test_tabs { BrowserTab, TabStorageArea, css, open_tab, wait }
-import ../backup { Backup, backup_in }
-import ../player { counts, drawn, title_of, type_initials }
+import ../player {
+  arrows_at, choose_file, counts, damage_message, draw_first_arrow, drawn, drawn_at, first_outcomes,
+  load_file, loaded_message, open_day, save_file, saved_backup, sound_diary, title_of,
+  type_initials, win,
+}
 import ../puzzles/august { puzzle_for }
 import ../rules/sample { arrows }
-import ../save { message, open_day }
-import ../saved_visits { arrows_at, draw_first_arrow }
-import ../visits { win }
 
 with test_tabs
 
-// Returns the file's text.
-pub fn save_file(tab: BrowserTab) -> Text {
-  count = tab.downloads().size
-  tab.click(css("h1 + button"))
-  tab.click("Save to a file")
-  tab.click("Close")
-  [file] = tab.downloads()[count..] else panic("there should be one download")
-  expect file.name == "zucchini-progress.json"
-  file.text()
-}
-
-fn choose_file(tab: BrowserTab, contents: [u8]) {
-  tab.add_file("zucchini-progress.json", "application/json", contents)
-  tab.type(css("input[type=file]"), "zucchini-progress.json")
-}
-
-const loaded = "Your progress is loaded."
 const refused = "That file couldn't be read."
-
-pub fn load_file(tab: BrowserTab, text: Str) {
-  tab.click(css("h1 + button"))
-  choose_file(tab, text)
-  expect tab.is_visible(loaded) and tab.count(css("dialog")) == 0
-  expect tab.is_disabled("Undo") and tab.is_disabled("Redo")
-}
-
-fn read_back(text: Str) -> Backup { backup_in(text) else panic("the file can't be read") }
 
 // Every key that the browser has, and its text.
 fn storage_of(tab: BrowserTab) -> List<(Text, Text?)> {
@@ -45,16 +19,12 @@ fn storage_of(tab: BrowserTab) -> List<(Text, Text?)> {
   )
 }
 
-// It has a ribbon for August 1, and Ada's arrow to Cy on August 2.
-const sound_diary =
-  `{"entries":[[1,{"fewest_left_out":0}],[2,{"arrows":[{"stops":[0,2]}]}]],"latest_day":2}`
-
 test "saving changes nothing in the browser, whatever it holds" {
   tab = open_tab("/")
   tab.store(each(TabStorageArea.local, :unsent), "diary", each(none, some(sound_diary), "["))
   tab.visit("/?day=5")
   (stored, screen) = (storage_of(tab), tab.screen())
-  expect read_back(save_file(tab)).open == :day(5)
+  expect saved_backup(tab).open == :day(5)
   expect storage_of(tab) == stored and tab.screen() == screen
 }
 
@@ -62,7 +32,7 @@ test "the file has an earlier build's progress, and any that this tab hasn't hea
   tab = open_tab("/?day=3")
   tab.store(each(TabStorageArea.local, :unsent), "diary", sound_diary, is_heard: false)
   tab.store(:unsent, "travels", `{"won":[{"series":"small_gentle","number":1}]}`, is_heard: false)
-  backup = read_back(save_file(tab))
+  backup = saved_backup(tab)
   expect backup.days.get(1)?.fewest_left_out == 0 and backup.days.get(2)?.arrows == arrows("02")
   expect backup.won.size == 1
 }
@@ -71,7 +41,7 @@ test "the file has a move that the browser had no room for, and Undo still takes
   tab = open_tab("/?day=2")
   tab.set_storage_full(true)
   type_initials(tab, "ac")
-  expect read_back(save_file(tab)).days.get(2)?.arrows == arrows("02")
+  expect saved_backup(tab).days.get(2)?.arrows == arrows("02")
   tab.click("Undo")
   expect drawn(tab) == ""
 }
@@ -86,11 +56,6 @@ fn well_played_file() -> Text {
   tab.visit("/?visit=large-tricky-7")
   type_initials(tab, "ea")
   save_file(tab)
-}
-
-fn drawn_at(tab: BrowserTab, query: Str) -> Text {
-  tab.visit("/?{query}")
-  drawn(tab)
 }
 
 test "a file's progress takes the place of the browser's, and outlasts a reload" {
@@ -140,14 +105,6 @@ test "a load keeps the browser's ribbons and wins, but not their arrows" {
   expect counts(tab)[..3] == ["1 of 31 ribbons", "2 won", "1 won"]
 }
 
-// What the calendar says of August 1, 2 and 3.
-fn first_outcomes(tab: BrowserTab) -> List<Text> {
-  tab.click(css("h1 + button"))
-  labels = [1, 2, 3].map(day => tab.attribute(css(".day:nth-child({day})"), "aria-label") else "")
-  tab.click("Close")
-  labels
-}
-
 // Types each day's keys, from August 1 on.
 fn play_days(tab: BrowserTab, keys: [Str]) {
   for at, initials in keys {
@@ -158,11 +115,11 @@ fn play_days(tab: BrowserTab, keys: [Str]) {
 
 test "after a load, each day has the better outcome and the file's arrows, in every tab" {
   set_time_limit(120s)
-  phone = open_tab("/", browser: "old phone")
-  play_days(phone, ["", "ac s", "ac ca s"])
+  elsewhere = open_tab("/", browser: "old phone")
+  play_days(elsewhere, ["", "ac s", "ac ca s"])
   (tab, other) = (open_tab("/"), open_tab("/?day=2"))
   play_days(tab, ["ae ec ca bf fd db s", "ac ca s", "s"])
-  load_file(tab, save_file(phone))
+  load_file(tab, save_file(elsewhere))
 
   best: List<Text> = ["August 1, ribbon won", "August 2, 4 left out", "August 3, 4 left out"]
   expect first_outcomes(tab) == best and counts(tab)[0] == "1 of 31 ribbons"
@@ -194,7 +151,7 @@ test "a file that's refused changes nothing, and the calendar says so" {
   tab.click("August 2")
   choose_file(tab, "hello")
   choose_file(tab, file)
-  expect tab.is_visible(loaded)
+  expect tab.is_visible(loaded_message)
 }
 
 test "the visits' arrows keep their order of play" {
@@ -256,7 +213,9 @@ test "a load ends the evening and leaves nothing to undo, even if the arrows are
   type_initials(tab, each("ac", "ac ?", "ac s", "ac e"))
   load_file(tab, plain_file)
   wait(5s)
-  expect tab.is_visible(loaded) and drawn(tab) == "0-2" and tab.count(css(".hint, .pile")) == 0
+  expect tab.is_visible(loaded_message)
+    and drawn(tab) == "0-2"
+    and tab.count(css(".hint, .pile")) == 0
 }
 
 test "Back returns from a file's day to the one before" {
@@ -273,11 +232,11 @@ test "a load ends the message about a damaged save, whose text is copied" {
   tab.store(area, key, "[")
   other = open_tab("/?day=3")
   file = save_file(tab)
-  expect tab.is_visible(message) and other.is_visible(message)
+  expect tab.is_visible(damage_message) and other.is_visible(damage_message)
   load_file(tab, file)
-  expect not tab.is_visible(message) and not other.is_visible(message)
+  expect not tab.is_visible(damage_message) and not other.is_visible(damage_message)
   tab.reload()
-  expect not tab.is_visible(message) and tab.stored(area, "{key}.unread") == "["
+  expect not tab.is_visible(damage_message) and tab.stored(area, "{key}.unread") == "["
 }
 
 test "a file can be played on when nothing can be saved" {
@@ -294,7 +253,7 @@ test "a file's outcome counts as none if it leaves out more than the day's house
   tab = open_tab("/")
   load_file(tab, plain_file.replace(":6}]", ":{count}\}],{third}"))
   expect first_outcomes(tab)[1..] == ["August 2, {words}", "August 3, 4 left out"]
-  expect drawn(tab) == "0-2" and not tab.is_visible(message)
+  expect drawn(tab) == "0-2" and not tab.is_visible(damage_message)
 }
 
 // Everywhere that an outcome can come from.
@@ -325,8 +284,8 @@ test "on every day, an outcome from anywhere is shown and saved just if it's pos
   for turn in 0..excesses.size {
     counts = List.filled_by(31, i => houses[i] + excesses[(i + turn) % excesses.size])
     tab = open_with_outcomes(source, counts, browser: "browser {turn}")
-    expect tab.is_visible(message) == (source == :damaged)
-    saved = read_back(save_file(tab))
+    expect tab.is_visible(damage_message) == (source == :damaged)
+    saved = saved_backup(tab)
     tab.click("August 1")
     for i, count in counts {
       possible = if count <= houses[i] { Size.of(count) } else { none }

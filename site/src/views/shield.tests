@@ -1,24 +1,12 @@
 // The first click of two may close a dialog, and leave the second over the map or a button.
 import random
-import test_tabs { BoundingBox, BrowserTab, css, open_blank_tab, wait }
-import ../player { drawn, title_of, type_initials }
+import test_tabs { BoundingBox, BrowserTab, css, wait }
+import ../player {
+  Device, desktop, drawn, open_calendar, open_day, open_on, phone, title_of, type_initials,
+}
 import ../point { Point }
-import ../save { open_day }
 
 with test_tabs
-
-table Device | width: Int | height: Int {
-  desktop    | 1280       | 720
-  phone      | 390        | 800
-}
-
-fn open_on(device: Device, address: Str) -> BrowserTab {
-  tab = open_blank_tab()
-  tab.resize(device.width, device.height)
-  if device == :phone { tab.add_touch_screen() }
-  tab.visit(address)
-  tab
-}
 
 fn middle_of(box: BoundingBox) -> Point { Point(box.x + box.width / 2.0, box.y + box.height / 2.0) }
 
@@ -26,7 +14,7 @@ fn middle_of(box: BoundingBox) -> Point { Point(box.x + box.width / 2.0, box.y +
 fn press_at(tab: BrowserTab, device: Device, point: Point) {
   on_top = css(if tab.count(css("dialog")) > 0 { "dialog" } else { ".page" })
   box = tab.bounding_box(on_top)
-  if device == :phone {
+  if device.has_touch {
     tab.finger_down(on_top, point.x - box.x, point.y - box.y)
     tab.finger_up()
   } else {
@@ -38,7 +26,7 @@ fn press_at(tab: BrowserTab, device: Device, point: Point) {
 
 // Presses twice on something in the calendar, and returns where that was.
 fn press_twice(tab: BrowserTab, device: Device, target: Str, gap: Duration) -> Point {
-  tab.click(css("h1 + button"))
+  open_calendar(tab)
   wait(1s)
   point = middle_of(tab.bounding_box(target))
   press_at(tab, device, point)
@@ -48,7 +36,7 @@ fn press_twice(tab: BrowserTab, device: Device, target: Str, gap: Duration) -> P
 }
 
 test "a double click or tap on a day erases nothing, but a click a second later does" {
-  (device, day, keys) = each((Device.desktop, 6, "bd"), (:phone, 11, "di"))
+  (device, day, keys) = each((desktop, 6, "bd"), (phone, 11, "di"))
   tab = open_on(device, "/?day={day}")
   type_initials(tab, keys)
   arrow = drawn(tab)
@@ -62,10 +50,10 @@ test "a double click or tap on a day erases nothing, but a click a second later 
 }
 
 test "a double click on a series erases nothing, and chooses no house" {
-  tab = open_on(:desktop, "/?visit=small-gentle-1")
+  tab = open_on(desktop, "/?visit=small-gentle-1")
   type_initials(tab, "ad de ba gc cb hf eg fh")
   open_day(tab, 1)
-  _ = press_twice(tab, :desktop, css(".series:first-child"), gap: each(80ms, 400ms))
+  _ = press_twice(tab, desktop, css(".series:first-child"), gap: each(80ms, 400ms))
   expect title_of(tab) == "Small Gentle 1"
   expect tab.count(css(".gift")) == 8 and tab.count(css(".giving")) == 0
 }
@@ -101,7 +89,7 @@ fn state_of(tab: BrowserTab) -> List<Text?> {
 
 test "a second press on whatever closed a dialog changes nothing" {
   set_time_limit(120s)
-  (device, opener) = (each(Device.all), each("h1 + button", ".top .icon"))
+  (device, opener) = (each(desktop, phone), each("h1 + button", ".top .icon"))
   var rng = random.new(1)
   tab = open_on(device, "/?day=2")
   type_initials(tab, "ac ef db")
@@ -119,7 +107,7 @@ test "a second press on whatever closed a dialog changes nothing" {
     expect tab.count(css("dialog")) == 0
     after_one = state_of(tab)
     wait(if rng.chance(0.5) { 80ms } else { 400ms })
-    wobble = if device == :phone { 6.0 } else { 0.0 }
+    wobble = if device.has_touch { 6.0 } else { 0.0 }
     press_at(tab, device, Point(point.x, max(point.y - wobble, 1.0)))
     expect state_of(tab) == after_one
     wait(1s)
@@ -127,7 +115,7 @@ test "a second press on whatever closed a dialog changes nothing" {
 }
 
 test "quick play works straight after a dialog has closed" {
-  device = each(Device.all)
+  device = each(desktop, phone)
   tab = open_on(device, "/?day=2")
   tab.click("August 2")
   wait(1s)

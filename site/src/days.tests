@@ -1,3 +1,4 @@
+// Moving between August's days, and what the calendar says of them.
 import test_tabs { css, open_blank_tab, open_tab, wait }
 import ./player { begin_drag, drawn, type_initials }
 
@@ -43,52 +44,9 @@ test "a better outcome replaces a worse one, but a worse one doesn't replace a b
   expect tab.is_visible("August 2, 2 left out") and tab.is_visible("0 of 31 ribbons")
 }
 
-test "a later visit picks up where the last one left off" {
-  tab = open_tab("/?day=2")
-  type_initials(tab, "be ef")
-  tab.visit("/")
-  expect tab.address() == "/?day=2" and drawn(tab) == "1-6-4 4-5"
-}
-
 test "a day that isn't in August opens the first" {
   tab = open_tab("/?day={each("0", "32", "soon")}")
   expect tab.address() == "/?day=1" and tab.is_visible("August 1")
-}
-
-test "two tabs on different days don't lose each other's arrows" {
-  (first, second) = (open_tab("/?day=1"), open_tab("/?day=2"))
-  type_initials(first, "ae")
-  type_initials(second, "be")
-  type_initials(first, "ec")
-  second.reload()
-  first.reload()
-  expect drawn(first) == "0-6-4 4-2" and drawn(second) == "1-6-4"
-}
-
-test "two tabs on the same day share one plan" {
-  (first, second) = (open_tab("/"), open_tab("/"))
-  type_initials(first, "ae")
-  type_initials(second, "ec")
-  expect drawn(first) == "0-6-4 4-2" and drawn(second) == "0-6-4 4-2"
-  expect first.is_disabled("Undo") and second.is_enabled("Undo")
-}
-
-test "a ribbon that another tab has just won survives a move or a worse outcome here" {
-  tab = open_tab("/")
-  tab.store(:unsent, "diary", `{"entries":[[1,{"fewest_left_out":0}]]}`, is_heard: false)
-  type_initials(tab, each("ae", "s"))
-  tab.reload()
-  tab.click("August 1")
-  expect tab.is_visible("August 1, ribbon won")
-}
-
-test "an arrow that another tab has just saved survives a move here" {
-  tab = open_tab("/")
-  tab.store(:unsent, "diary", `{"entries":[[1,{"arrows":[{"stops":[0,6,4]}]}]]}`, is_heard: false)
-  type_initials(tab, "bf")
-  expect drawn(tab) == "0-6-4 1-6-5"
-  tab.reload()
-  expect drawn(tab) == "0-6-4 1-6-5"
 }
 
 test "a month that was saved earlier loads, and its last ribbon can be won" {
@@ -107,31 +65,6 @@ test "a month that was saved earlier loads, and its last ribbon can be won" {
   expect tab.texts(css("footer button")) == ["Back to the plan"]
   tab.click("August 1")
   expect tab.is_visible("31 of 31 ribbons") and tab.is_visible(closing)
-}
-
-test "saved arrows that break the rules are dropped" {
-  tab = open_blank_tab()
-  tab.store(
-    :local,
-    "diary",
-    `{"entries":[[1,{"arrows":[{"stops":[0,2]},{"stops":[2,0]},{"stops":[1,99]}]}]]}`,
-  )
-  tab.visit("/")
-  expect drawn(tab) == "2-0"
-}
-
-test "the game goes on when nothing can be saved" {
-  tab = open_tab("/")
-  tab.set_storage_full(true)
-  type_initials(tab, "ae ec")
-  expect drawn(tab) == "0-6-4 4-2"
-
-  type_initials(tab, "ca bf fd db s")
-  wait(4s)
-  tab.click("On to August 2")
-  tab.back()
-  tab.click("August 1")
-  expect drawn(tab) == "0-6-4 1-6-5 2-0 3-1 4-2 5-3" and tab.is_visible("August 1, ribbon won")
 }
 
 test "going back to a smaller day in the middle of a drag draws nothing" {

@@ -4,7 +4,7 @@
 //        0 Ada     1 Ben
 //     2 Cy      6      3 Dot
 //        4 Eli     5 Fay
-import test_tabs { BrowserTab, css, open_blank_tab, wait }
+import test_tabs { BrowserTab, TabStorageArea, css, open_blank_tab, open_tab, wait }
 import ./backup { Backup, backup_in }
 import ./point { Point }
 import ./puzzles/series { Number, Visit }
@@ -15,6 +15,9 @@ pub const loaded_message = "Your progress is loaded."
 
 // It has a ribbon for August 1, and Ada's arrow to Cy on August 2.
 pub const sound_diary = `{"entries":[[1,{"arrows":[],"fewest_left_out":0}],[2,{"arrows":[{"stops":[0,2]}]}]],"latest_day":2}`
+
+// It opens August 2, which has Ada's arrow to Cy and six left out.
+pub const plain_file = `{"days":[[2,{"arrows":[{"stops":[0,2]}],"fewest_left_out":6}]],"won":[],"stays":[],"open":{"day":2}}`
 
 // A touch screen has larger buttons and text than a narrow window does.
 pub data Device { width: Int, height: Int, has_touch: Bool }
@@ -27,6 +30,14 @@ pub fn open_on(device: Device, address: Str) -> BrowserTab {
   tab.resize(device.width, device.height)
   if device.has_touch { tab.add_touch_screen() }
   tab.visit(address)
+  tab
+}
+
+// Opens the page in a browser that has this text, or none, as its diary.
+pub fn open_with_diary(area: TabStorageArea, text: Str?) -> BrowserTab {
+  tab = open_tab("/")
+  tab.store(area, "diary", text, is_heard: false)
+  tab.visit("/")
   tab
 }
 

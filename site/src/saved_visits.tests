@@ -1,9 +1,8 @@
 // What's saved of visits. What a crash leaves is tested in test/crash.py.
-import json
 import test_tabs { TabStorageArea, css, open_tab }
 import ./player {
-  arrows_at, choose_series, counts, damage_message, draw_arrows, draw_first_arrow, drawn, open_day,
-  solution, title_of, type_initials, win,
+  arrows_at, choose_series, counts, damage_message, draw_first_arrow, drawn, open_day, title_of,
+  type_initials, win,
 }
 import ./puzzles/series { Number, Visit }
 import ./rules/arrow { Arrow }
@@ -69,51 +68,6 @@ test "nothing that's done on a visit changes August's save" {
   expect drawn(tab) == "0-2" and counts(tab)[..2] == ["1 of 31 ribbons", "1 won"]
 }
 
-test "two tabs keep each other's ribbons and wins" {
-  set_time_limit(120s)
-  (first, second) = (open_tab("/?day=1"), open_tab("/?visit=small-tricky-1"))
-  win(second, "small-tricky-1")
-  second.click("On to number 2")
-  type_initials(first, "ae ec ca bf fd db s")
-  win(second, "small-tricky-2")
-  for tab in [first, second] {
-    tab.reload()
-    expect counts(tab)[..3] == ["1 of 31 ribbons", "0 won", "2 won"]
-  }
-}
-
-test "two tabs on the same visit share one plan" {
-  (first, second) = (open_tab("/?visit=small-gentle-1"), open_tab("/?visit=small-gentle-1"))
-  draw_arrows(first, solution(1)[..1])
-  draw_arrows(second, solution(1)[1..2])
-  expect first.count(css(".gift")) == 2 and drawn(first) == drawn(second)
-  expect first.is_disabled("Undo")
-}
-
-type Doing = draw | send | open_day | open_series
-
-test "a win and an arrow that this tab hasn't heard of survive whatever it does" {
-  set_time_limit(120s)
-  tab = open_tab(each("/?day=1", "/?visit=small-gentle-1"))
-  visit = `{"series":"small_gentle","number":1}`
-  stay = `{"visit":`
-    + visit
-    + `,"arrows":`
-    + json.encode(solution(1).filter(it => it.giver() == 7))
-    + `}`
-  saved = `{"won":[` + visit + `],"stays":[` + stay + `],"latest":` + visit + `}`
-  tab.store(:unsent, "travels", saved, is_heard: false)
-  match each(Doing.all) {
-    :draw => type_initials(tab, "ab")
-    :send => tab.press("s")
-    :open_day => open_day(tab, 2)
-    :open_series => choose_series(tab, "Small Tricky")
-  }
-
-  tab.visit("/?visit=small-gentle-1")
-  expect tab.count(css("#gift-7")) == 1 and counts(tab)[1] == "1 won"
-}
-
 test "a tab of an earlier build can't take a visit's win or arrows away" {
   tab = open_tab("/?visit=small-gentle-1")
   win(tab, "small-gentle-1")
@@ -147,18 +101,4 @@ test "earlier progress carries over, and a visit's damaged arrow costs nothing e
   open_day(tab, 2)
   expect drawn(tab) == "0-2" and counts(tab)[..2] == ["1 of 31 ribbons", "2 won"]
   expect tab.stored(:unsent, "travels.unread") == damaged
-}
-
-test "whichever save is damaged, it's copied, and a move anywhere ends the message" {
-  set_time_limit(120s)
-  (area, key) = each((TabStorageArea.local, "diary"), (:unsent, "diary"), (:unsent, "travels"))
-  tab = open_tab("/")
-  tab.store(area, key, "[")
-  choose_series(tab, "Small Gentle")
-  if each(true, false) { open_day(tab, 2) }
-  tab.reload()
-  expect tab.is_visible(damage_message)
-  tab.press("s")
-  tab.reload()
-  expect not tab.is_visible(damage_message) and tab.stored(area, "{key}.unread") == "["
 }

@@ -2,10 +2,9 @@
 import test_tabs { BrowserTab, TabStorageArea, css, open_tab, wait }
 import ../player {
   arrows_at, choose_file, counts, damage_message, draw_first_arrow, drawn, drawn_at, first_outcomes,
-  load_file, loaded_message, open_day, save_file, saved_backup, sound_diary, title_of,
+  load_file, loaded_message, open_day, plain_file, save_file, saved_backup, sound_diary, title_of,
   type_initials, win,
 }
-import ../puzzles/august { puzzle_for }
 import ../rules/sample { arrows }
 
 with test_tabs
@@ -166,18 +165,6 @@ test "the visits' arrows keep their order of play" {
   for number in 2..=21 { expect arrows_at(tab, number) == 1 }
 }
 
-test "two tabs follow a load, and the same file can be loaded again" {
-  (first, second) = (open_tab("/?day=2"), open_tab("/?day=2"))
-  type_initials(first, "ac")
-  file = save_file(first)
-  for _ in 0..2 {
-    first.click("Clear")
-    expect drawn(first) == "" and drawn(second) == ""
-    load_file(first, file)
-    expect drawn(first) == "0-2" and drawn(second) == "0-2"
-  }
-}
-
 test "other tabs stay in their own neighborhoods" {
   set_time_limit(120s)
   (on_day, on_visit) = (open_tab("/?day=3"), open_tab("/?visit=small-gentle-1"))
@@ -186,8 +173,6 @@ test "other tabs stay in their own neighborhoods" {
   expect on_day.address() == "/?day=3" and drawn(on_day) == "" and on_day.is_disabled("Undo")
   expect title_of(on_visit) == "Small Gentle 1" and on_visit.count(css(".gift")) == 8
 }
-
-const plain_file = `{"days":[[2,{"arrows":[{"stops":[0,2]}],"fewest_left_out":6}]],"won":[],"stays":[],"open":{"day":2}}`
 
 test "a load keeps a visit's win that this tab hasn't heard of, even in a damaged save" {
   tab = open_tab("/")
@@ -254,78 +239,6 @@ test "a file's outcome counts as none if it leaves out more than the day's house
   load_file(tab, plain_file.replace(":6}]", ":{count}\}],{third}"))
   expect first_outcomes(tab)[1..] == ["August 2, {words}", "August 3, 4 left out"]
   expect drawn(tab) == "0-2" and not tab.is_visible(damage_message)
-}
-
-// Everywhere that an outcome can come from.
-type Source = file | current | earlier | superseded | damaged
-
-fn open_with_outcomes(source: Source, counts: [Int], browser: Str) -> BrowserTab {
-  tab = open_tab("/", browser: browser)
-  days = List
-    .filled_by(31, i => `[` + "{i + 1}" + `,{"fewest_left_out":` + "{counts[i]}" + `}]`)
-    .join(",")
-  match source {
-    :file => load_file(tab, `{"days":[` + days + `],"won":[],"stays":[],"open":{"day":1}}`)
-    :current => tab.store(:unsent, "diary", `{"entries":[` + days + `]}`)
-    :earlier => tab.store(:local, "diary", `{"entries":[` + days + `]}`)
-    :superseded => tab.store(:unsent, "superseded", `{"entries":[` + days + `]}`)
-    :damaged => tab.store(:unsent, "diary", `{"entries":[` + days + `],"latest_day":40}`)
-  }
-
-  tab.reload()
-  tab
-}
-
-test "on every day, an outcome from anywhere is shown and saved just if it's possible" {
-  set_time_limit(120s)
-  source = each(Source.all)
-  houses = List.filled_by(31, i => Int(puzzle_for(i + 1).solution.town.houses.size))
-  excesses = [0, 1, 1 << 32, 1 << 53]
-  for turn in 0..excesses.size {
-    counts = List.filled_by(31, i => houses[i] + excesses[(i + turn) % excesses.size])
-    tab = open_with_outcomes(source, counts, browser: "browser {turn}")
-    expect tab.is_visible(damage_message) == (source == :damaged)
-    saved = saved_backup(tab)
-    tab.click("August 1")
-    for i, count in counts {
-      possible = if count <= houses[i] { Size.of(count) } else { none }
-      words = if possible is none { "not sent yet" } else { "{count} left out" }
-      expect tab.attribute(css(".day:nth-child({i + 1})"), "aria-label")
-        == "August {i + 1}, {words}"
-      expect saved.days.get(i + 1)?.fewest_left_out == possible
-    }
-  }
-}
-
-const earlier_diary = `{"entries":[[1,{"fewest_left_out":0}],[2,{"fewest_left_out":3}]]}`
-
-const earlier_outcomes: List<Text> = [
-  "August 1, ribbon won",
-  "August 2, 3 left out",
-  "August 3, not sent yet",
-]
-
-test "a load keeps an earlier build's outcomes, and a ribbon that its tab wins later is kept" {
-  tab = open_tab("/")
-  tab.store(:local, "diary", earlier_diary, is_heard: each(true, false))
-  if each(true, false) { open_day(tab, 3) }
-  load_file(tab, plain_file)
-  expect tab.stored(:local, "diary") == earlier_diary
-  tab.reload()
-  expect first_outcomes(tab) == earlier_outcomes and drawn(tab) == "0-2"
-
-  tab.store(:local, "diary", earlier_diary.replace("3", "0"))
-  expect counts(tab)[0] == "2 of 31 ribbons"
-}
-
-test "an earlier build's outcomes count, even if a past load set them aside" {
-  tab = open_tab("/")
-  tab.store(:local, "diary", each(some(earlier_diary), none))
-  tab.store(:unsent, "superseded", earlier_diary)
-  tab.store(:unsent, "diary", `{}`)
-  tab.reload()
-  if each(true, false) { load_file(tab, plain_file) }
-  expect first_outcomes(tab) == earlier_outcomes
 }
 
 test "the help mentions both buttons, and what a load keeps" {

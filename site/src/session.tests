@@ -35,8 +35,11 @@ data Model {
   outcomes: List<Int> = [],
 }
 
-// The last file that was saved, with each day's plan and the day that was open.
+// A file that was saved, with each day's plan and the day that was open.
 data Saved { text: Text, plans: List<List<Route>>, today: Int }
+
+// `today` is the open day's place in `models`, and `file` is the last that was saved.
+data Session { models: List<Model>, today: Int, file: Saved }
 
 fn Saved.new(tab: BrowserTab, models: [Model], today: Int) -> Saved {
   Saved { text: save_file(tab), plans: models.map(model => model.plan), today }
@@ -89,7 +92,8 @@ fn draw(chosen: Route, tab: BrowserTab, edit model: Model) {
   model.change_to(model.plan.filter(other => other.can_go_with(route)) + [route])
 }
 
-fn play(move: Move, tab: BrowserTab, edit model: Model) {
+fn play(move: Move, tab: BrowserTab, edit session: Session) {
+  edit model = session.models[session.today]
   match move {
     :draw(pick) => draw(copy model.all_routes[pick % model.all_routes.size], tab, edit model)
     :close_loop(house) => {
@@ -132,10 +136,17 @@ fn play(move: Move, tab: BrowserTab, edit model: Model) {
       expect title_of(tab) == "August {model.day}"
       open_day(tab, 3 - model.day)
       model.forget_history()
+      session.today = 1 - session.today
     }
-
-    // These are about both days, so `play_session` does them.
-    :save | :load => {}
+    :save => session.file = Saved(tab, session.models, session.today)
+    :load => {
+      load_file(tab, session.file.text)
+      session.today = session.file.today
+      for day, plan in session.file.plans {
+        session.models[day].plan = plan
+        session.models[day].forget_history()
+      }
+    }
   }
 }
 
@@ -163,30 +174,20 @@ fn expect_same_calendar(tab: BrowserTab, models: [Model]) {
 fn play_session(moves: [Move]) {
   tab = open_tab("/")
   tab.set_frame_rate(2)
-  var models = [Model(1), Model(2)], today = 0
-  var file = Saved(tab, models, today)
+  models: List<Model> = [Model(1), Model(2)]
+  var session = Session { file: Saved(tab, models, 0), models, today: 0 }
   for move in moves {
-    play(move, tab, edit models[today])
-    if move == :switch_day { today = 1 - today }
-    if move == :save { file = Saved(tab, models, today) }
-    if move == :load {
-      load_file(tab, file.text)
-      today = file.today
-      for day, plan in file.plans {
-        models[day].plan = plan
-        models[day].forget_history()
-      }
-    }
-
-    expect_same_board(tab, models[today])
+    play(move, tab, edit session)
+    expect_same_board(tab, session.models[session.today])
   }
 
-  // A later visit finds it all as it was left, but with nothing to undo.
+  // Opening the page again finds it all as it was left, but with nothing to undo.
   tab.visit("/")
-  models[today].forget_history()
-  expect_same_board(tab, models[today])
-  tab.click("August {models[today].day}")
-  expect_same_calendar(tab, models)
+  edit model = session.models[session.today]
+  model.forget_history()
+  expect_same_board(tab, model)
+  tab.click("August {model.day}")
+  expect_same_calendar(tab, session.models)
 }
 
 // A session takes seconds, so these come from a few seeds and not from hundreds of generated

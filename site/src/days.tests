@@ -1,5 +1,5 @@
 // Moving between August's days, and what the calendar says of them.
-import test_tabs { css, open_blank_tab, open_tab, wait }
+import test_tabs { css, open_blank_tab, open_tab, role, wait }
 import ./player { begin_drag, drawn, type_initials }
 
 with test_tabs
@@ -75,4 +75,13 @@ test "going back to a smaller day in the middle of a drag draws nothing" {
   tab.back()
   tab.pointer_up()
   expect drawn(tab) == "" and tab.count(css(".yard")) == 6
+}
+
+test "some days open with a remark of their own" {
+  (day, remark) = each(
+    (8, "It's National Sneak Some Zucchini onto Your Neighbor's Porch Day. Be careful."),
+    (18, "It gets harder from here. Before you take a path, ask who else needs it."),
+    (31, "It's the last day of August, and the zucchini are the size of canoes."),
+  )
+  expect open_tab("/?day={day}").texts(role(:status)) == [remark]
 }

@@ -132,3 +132,14 @@ test "two neighbors are joined the long way if it's free, and the short way if b
   type_initials(tab, "ae dg gd")
   expect drawn(tab) == "0-9-8-4 6-3" and tab.has_text(role(:status), "Dot's arrow gave way.")
 }
+
+test "capital initials draw too, and the arrows and Undo outlast turning the window upright" {
+  tab = open_tab("/?day=1")
+  tab.resize(1280, 800)
+  type_initials(tab, "AE EC CA")
+  expect drawn(tab) == "0-6-4 2-0 4-2"
+  tab.resize(390, 800)
+  expect drawn(tab) == "0-6-4 2-0 4-2" and tab.texts(css(".tally b")) == ["3/6"]
+  tab.click("Undo")
+  expect drawn(tab) == "0-6-4 4-2"
+}

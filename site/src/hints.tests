@@ -218,6 +218,27 @@ test "typing or tapping a hint's two houses draws the route that it lit" with te
   expect tab.texts(css(".tally b")) == ["16/16"]
 }
 
+test "a hint's route stays lit when a basket is picked up and put down" with test_tabs {
+  tab = before_the_twelfth_hint()
+  type_initials(tab, "? a")
+  tab.press("escape")
+  expect tab.attribute(css(".hint.draw"), "data-stops") == lit_route
+  expect tab.texts(role(:status)) == ["Only Fay can still take Ada's tomatoes."]
+  type_initials(tab, "af")
+  expect adas_route(tab) == lit_route
+}
+
+test "a route that's lit to be erased isn't the one that its two houses draw" with test_tabs {
+  tab = open_tab("/?day=1")
+  drag(tab, [3, 1])
+  drag(tab, [2, 6, 0])
+  tab.click("Hint")
+  expect tab.texts(role(:status)) == ["Cy's arrow goes to the right house, but try another route."]
+  expect tab.attribute(css(".hint.erase"), "data-stops") == "2-6-0"
+  type_initials(tab, "ca")
+  expect drawn(tab) == "2-0 3-1"
+}
+
 test "with no hint showing, the same houses are joined by the usual rule" with test_tabs {
   tab = before_the_twelfth_hint()
   if each(true, false) {

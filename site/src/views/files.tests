@@ -2,8 +2,8 @@
 import test_tabs { BrowserTab, TabStorageArea, css, open_tab, wait }
 import ../player {
   arrows_at, choose_file, counts, damage_message, draw_first_arrow, drawn, drawn_at, first_outcomes,
-  load_file, loaded_message, open_day, plain_file, save_file, saved_backup, sound_diary, title_of,
-  type_initials, win,
+  load_file, loaded_message, open_calendar, open_day, plain_file, save_file, saved_backup,
+  sound_diary, title_of, type_initials, win,
 }
 import ../rules/sample { arrows }
 
@@ -230,6 +230,36 @@ test "a file can be played on when nothing can be saved" {
   load_file(tab, plain_file)
   type_initials(tab, "ef")
   expect drawn(tab) == "0-2 4-5"
+}
+
+test "a file's arrows that break the rules are left off, with no message about damage" {
+  tab = open_tab("/")
+  entry = `{"arrows":[{"stops":[0,2]},{"stops":[2,0]},{"stops":[1,99]}]}`
+  load_file(tab, `{"days":[[1,` + entry + `]],"won":[],"stays":[],"open":{"day":1}}`)
+  expect title_of(tab) == "August 1" and drawn(tab) == "2-0" and not tab.is_visible(damage_message)
+}
+
+// A file from another browser, where August 2 was sent with just Ada's arrow to Cy.
+fn six_left_out_file() -> Text {
+  tab = open_tab("/?day=2", browser: "old phone")
+  type_initials(tab, "ac s")
+  save_file(tab)
+}
+
+test "a file loads with a byte-order mark, or indented with CRLF line ends" {
+  file = six_left_out_file()
+  tab = open_tab("/")
+  load_file(tab, each("\u{feff}{file}", file.replace(",", ",\r\n  ") + "\r\n"))
+  expect drawn(tab) == "0-2" and first_outcomes(tab)[1] == "August 2, 6 left out"
+}
+
+test "a file with a number too large to read is refused" {
+  file = six_left_out_file().replace(":6}", ":99999999999999999999}")
+  tab = open_tab("/")
+  open_calendar(tab)
+  choose_file(tab, file)
+  expect tab.texts(css("dialog [role=alert]")) == [refused]
+  expect tab.is_visible("August 2, not sent yet")
 }
 
 test "a file's outcome counts as none if it leaves out more than the day's houses" {

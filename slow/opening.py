@@ -4,7 +4,8 @@ import os, pathlib, subprocess, sys, time
 
 top = pathlib.Path(__file__).resolve().parent.parent
 sys.path.append(str(top / "test"))
-from browser import SERIES, TITLE, killed_afterward, run_tests
+from browser import killed_afterward, run_tests
+from player import SERIES, TITLE
 
 
 def seconds_to_open(tab, series, number, is_new_page=False):

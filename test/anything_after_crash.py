@@ -1,7 +1,8 @@
 #!/usr/bin/env python3
 """Does random things in the moment after a crash, and expects all of the progress back."""
 import random, time
-from browser import ARROWS, RIBBONS, TITLE, WINS, killed_afterward, run_tests, waiting_after
+from browser import killed_afterward, run_tests, wait_for_first_write, waiting_after
+from player import ARROWS, RIBBONS, WINS, expect_in_calendar, open_calendar
 
 # The keys that are typed at each address before the crash.
 PLAY = {
@@ -19,8 +20,8 @@ def any_of(selector, rng):
     return f"{found}[{rng.randrange(1000)} % {found}.length]?.click()"
 
 
-def choose(tab, selector, rng):
-    tab.click(tab.run(TITLE))
+def choose_any(tab, selector, rng):
+    open_calendar(tab)
     tab.run(any_of(selector, rng))
 
 
@@ -31,8 +32,8 @@ DOINGS = [
     lambda tab, rng: tab.run(any_of("footer button:enabled", rng)),
     lambda tab, rng: tab.run(any_of("footer button:enabled", rng)),
     lambda tab, rng: tab.press("s"),
-    lambda tab, rng: choose(tab, ".day:nth-child(-n + 3)", rng),
-    lambda tab, rng: choose(tab, ".series:nth-child(-n + 2)", rng),
+    lambda tab, rng: choose_any(tab, ".day:nth-child(-n + 3)", rng),
+    lambda tab, rng: choose_any(tab, ".series:nth-child(-n + 2)", rng),
 ]
 
 
@@ -42,8 +43,7 @@ def all_of_the_progress_comes_back(crashed):
             tab.visit(address)
             tab.press("s")
             time.sleep(0.5)
-        # Chromium writes a site's first save to disk after five seconds, and the next much later.
-        time.sleep(6)
+        wait_for_first_write()
         arrows = {}
         for address, keys in PLAY.items():
             tab.visit(address)
@@ -59,15 +59,14 @@ def all_of_the_progress_comes_back(crashed):
             assert tab.run(ARROWS) == "", "the crash took nothing"
             for doing in rng.sample(DOINGS, rng.randint(1, len(DOINGS))):
                 doing(tab, rng)
-            tab.run("resume()")
+            tab.resume_disk()
             time.sleep(0.5)
             for address in PLAY:
                 tab.visit(address)
                 tab.expect(ARROWS, arrows[address])
-            tab.click(tab.run(TITLE))
-            tab.expect(RIBBONS, "1 of 31 ribbons")
-            tab.expect(OUTCOMES, "August 1, ribbon won,August 2, 4 left out")
-            tab.expect(WINS, "1,0,0,0,0,0")
+            expect_in_calendar(tab, RIBBONS, "1 of 31 ribbons")
+            expect_in_calendar(tab, OUTCOMES, "August 1, ribbon won,August 2, 4 left out")
+            expect_in_calendar(tab, WINS, "1,0,0,0,0,0")
 
 
 run_tests(all_of_the_progress_comes_back)

@@ -1,15 +1,8 @@
-"""What the scripts use to play the built site in Chromium."""
+"""What the scripts use to serve the built site, and to start, drive and kill Chromium."""
 import contextlib, http.server, json, os, pathlib, shutil, signal, subprocess, sys, tempfile
 import threading, time
 
 CHROMIUM = os.environ.get("CHROME") or os.environ.get("CHROME_PATH") or shutil.which("chromium")
-
-SERIES = "small_gentle small_tricky medium_gentle medium_tricky large_gentle large_tricky".split()
-
-TITLE = "document.querySelector('header button')?.textContent"
-RIBBONS = "document.querySelector('dialog header p')?.textContent"
-WINS = "[...document.querySelectorAll('.series small')].map(it => parseInt(it.textContent)).join()"
-ARROWS = "[...document.querySelectorAll('.gift')].map(it => it.dataset.stops).sort().join(' ')"
 
 # Keeps the page from hearing that a database has opened, as if the disk were slow, until `resume()`.
 SLOW_DISK = """{
@@ -70,6 +63,16 @@ class Tab:
         self.call("Page.navigate", url=f"http://127.0.0.1:{server.server_port}{address}")
         self.expect("document.querySelectorAll('#board').length", 1)
 
+    def visit_on_slow_disk(self, address):
+        """The disk doesn't answer this page until `resume_disk`."""
+        self.call("Page.enable")
+        slow = self.call("Page.addScriptToEvaluateOnNewDocument", source=SLOW_DISK)
+        self.visit(address)
+        self.call("Page.removeScriptToEvaluateOnNewDocument", **slow)
+
+    def resume_disk(self):
+        self.run("resume()")
+
     def quit(self):
         """Closes the browser properly, so that it writes everything to disk."""
         self.call("Browser.close")
@@ -117,11 +120,16 @@ def waiting_after(crashed, address):
     with tempfile.TemporaryDirectory(ignore_cleanup_errors=True) as profile:
         shutil.copytree(crashed, profile, symlinks=True, dirs_exist_ok=True)
         with killed_afterward(profile) as tab:
-            tab.call("Page.enable")
-            slow = tab.call("Page.addScriptToEvaluateOnNewDocument", source=SLOW_DISK)
-            tab.visit(address)
-            tab.call("Page.removeScriptToEvaluateOnNewDocument", **slow)
+            tab.visit_on_slow_disk(address)
             yield tab, profile
+
+
+def wait_for_first_write():
+    """Chromium writes a site's first save to disk after five seconds, and the next much later.
+
+    So a crash takes from local storage just what is saved after this wait.
+    """
+    time.sleep(7)
 
 
 def run_tests(*tests):

@@ -4,7 +4,8 @@
 A page test can't do this, since its browser never loses what a page has stored.
 """
 import json, time
-from browser import ARROWS, TITLE, RIBBONS, SLOW_DISK, killed_afterward, run_tests
+from browser import killed_afterward, run_tests, wait_for_first_write, waiting_after
+from player import ARROWS, RIBBONS, TITLE, choose, expect_in_calendar
 
 # What a build that used plain local storage has left: a ribbon, and an arrow on August 2.
 EARLIER_SAVE = json.dumps({
@@ -17,8 +18,7 @@ def a_win_outlasts_a_crash(profile):
     with killed_afterward(profile) as tab:
         tab.visit("/?day=1")
         tab.type("ae ec ca bf fd")
-        # Chromium writes a site's first save to disk after five seconds, and the next much later.
-        time.sleep(6)
+        wait_for_first_write()
         tab.type("db s")
         time.sleep(5)
 
@@ -26,14 +26,12 @@ def a_win_outlasts_a_crash(profile):
         for _ in range(2):
             tab.visit("/?day=1")
             tab.expect(ARROWS, "0-6-4 1-6-5 2-0 3-1 4-2 5-3")
-            tab.click("August 1")
-            tab.expect(RIBBONS, "1 of 31 ribbons")
+            expect_in_calendar(tab, RIBBONS, "1 of 31 ribbons")
 
 
 def every_kind_of_move_outlasts_a_crash(profile):
     def draw_on_the_third(tab):
-        tab.click("August 2")
-        tab.click("August 3, not sent yet")
+        choose(tab, "August 3, not sent yet")
         tab.type("ab")
 
     # Each move, and the day and arrows that it leaves.
@@ -66,8 +64,7 @@ def every_kind_of_move_outlasts_a_crash(profile):
         tab.visit("/")
         tab.expect(TITLE, day)
         tab.expect(ARROWS, arrows)
-        tab.click(day)
-        tab.expect(RIBBONS, "1 of 31 ribbons")
+        expect_in_calendar(tab, RIBBONS, "1 of 31 ribbons")
 
 
 def nothing_writes_over_a_save_that_is_slow_to_come_back(profile):
@@ -76,20 +73,15 @@ def nothing_writes_over_a_save_that_is_slow_to_come_back(profile):
         tab.type("ae ec ca bf fd db s")
         time.sleep(2)
 
-    with killed_afterward(profile) as tab:
-        tab.call("Page.enable")
-        tab.call("Page.addScriptToEvaluateOnNewDocument", source=SLOW_DISK)
-        for _ in range(2):
-            tab.visit("/?day=2")
+    with waiting_after(profile, "/?day=2") as (tab, _):
+        for next_address in ["/?day=2", "/?day=1"]:
             tab.type("ac s")
-            tab.click("August 2")
-            tab.click("August 3, not sent yet")
+            choose(tab, "August 3, not sent yet")
+            tab.visit_on_slow_disk(next_address)
 
-        tab.visit("/?day=1")
-        tab.run("resume()")
+        tab.resume_disk()
         tab.expect(ARROWS, "0-6-4 1-6-5 2-0 3-1 4-2 5-3")
-        tab.click("August 1")
-        tab.expect(RIBBONS, "1 of 31 ribbons")
+        expect_in_calendar(tab, RIBBONS, "1 of 31 ribbons")
 
 
 run_tests(

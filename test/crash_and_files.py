@@ -1,9 +1,11 @@
 #!/usr/bin/env python3
 """Saves and loads real files through Chromium's own downloads and chooser, and kills the browser."""
 import json, pathlib, time
-from browser import ARROWS, RIBBONS, SERIES, SLOW_DISK, TITLE, WINS, killed_afterward, run_tests
+from browser import killed_afterward, run_tests, wait_for_first_write, waiting_after
+from player import (
+    ARROWS, DIALOGS, RIBBONS, SERIES, TITLE, WINS, choose, expect_in_calendar, open_calendar,
+)
 
-DIALOGS = "document.querySelectorAll('dialog[open]').length"
 REMARK = "document.querySelector('footer [role=status]').textContent"
 REFUSAL = "document.querySelector('#refusal')?.textContent"
 
@@ -17,9 +19,7 @@ def wait_until(is_done):
 
 def press_in_calendar(tab, label):
     """Presses a button by the keyboard, since only a person may open the chooser."""
-    if tab.run(DIALOGS) == 0:
-        tab.click(tab.run(TITLE))
-        tab.expect(DIALOGS, 1)
+    open_calendar(tab)
     tab.run(f"[...document.querySelectorAll('button')].find(it => it.textContent == {label!r}).focus()")
     tab.call("Input.dispatchKeyEvent", type="keyDown", key="Enter", text="\r")
     tab.call("Input.dispatchKeyEvent", type="keyUp", key="Enter")
@@ -35,7 +35,7 @@ def save(tab, folder, meanwhile=lambda: None):
     return file
 
 
-def choose(tab, file):
+def choose_file(tab, file):
     """Dismisses the chooser if `file` is None."""
     tab.call("Page.enable")
     tab.call("Page.setInterceptFileChooserDialog", enabled=True, cancel=file is None)
@@ -47,7 +47,7 @@ def choose(tab, file):
 
 
 def load(tab, file):
-    choose(tab, file)
+    choose_file(tab, file)
     tab.expect(DIALOGS, 0)
     tab.expect(REMARK, "Your progress is loaded.")
 
@@ -63,11 +63,11 @@ def a_load_outlasts_a_crash(profile):
         tab.visit("/?day=2")
         tab.type("ac")
         file = save(tab, profile)
-        for _ in range(2):
+        for is_last in [False, True]:
             tab.click("Clear")
             tab.expect(ARROWS, "")
-            # Chromium writes a site's first save to disk after five seconds, and the next much later.
-            time.sleep(3)
+            if is_last:
+                wait_for_first_write()
             load(tab, file)
             tab.expect(ARROWS, "0-2")
         time.sleep(2)
@@ -86,10 +86,12 @@ def the_better_outcomes_outlast_a_load_and_a_crash(profile):
     game = {"days": days, "won": [], "stays": [], "open": {"day": 3}}
     with killed_afterward(profile) as tab:
         tab.visit("/?day=1")
-        for next_day, keys in [(2, "ae ec ca bf fd db s"), (3, "ac ca s"), (1, "s")]:
-            tab.type(keys)
-            tab.click(tab.run(TITLE))
-            tab.run(f"document.querySelector('.day:nth-child({next_day})').click()")
+        tab.type("ae ec ca bf fd db s")
+        choose(tab, "August 2, not sent yet")
+        tab.type("ac ca s")
+        choose(tab, "August 3, not sent yet")
+        tab.type("s")
+        choose(tab, "August 1, ribbon won")
         load(tab, written(profile, "file.json", json.dumps(game)))
         time.sleep(5)
 
@@ -104,13 +106,13 @@ def choosing_no_file_does_nothing_and_a_refused_one_can_be_chosen_again(profile)
         tab.visit("/?day=2")
         tab.type("ac")
         tab.run("addEventListener('cancel', () => window.was_dismissed = true, true)")
-        choose(tab, None)
+        choose_file(tab, None)
         tab.expect("window.was_dismissed", True)
         time.sleep(0.5)
         assert (tab.run(DIALOGS), tab.run(REFUSAL), tab.run(ARROWS)) == (1, None, "0-2")
 
         text = '{"days":[[3,{"arrows":[]}]],"won":[],"stays":[],"open":{"day":3}}'
-        choose(tab, written(profile, "file.json", text.replace("arrows", "arrow")))
+        choose_file(tab, written(profile, "file.json", text.replace("arrows", "arrow")))
         tab.expect(REFUSAL, "That file couldn't be read.")
         load(tab, written(profile, "file.json", text))
         tab.expect(TITLE, "August 3")
@@ -124,35 +126,27 @@ def both_wait_for_what_a_crash_took(profile):
         days = [[day, {"arrows": [{"stops": [0, 2]}], "fewest_left_out": 6}]]
         return {"days": days, "won": [visit(won)], "stays": [], "open": {"day": day}}
 
-    def open_slowly(tab):
-        tab.call("Page.enable")
-        tab.call("Page.addScriptToEvaluateOnNewDocument", source=SLOW_DISK)
-        tab.visit("/")
-
     def resume(tab):
         time.sleep(0.5)
-        tab.run("resume()")
+        tab.resume_disk()
 
     with killed_afterward(profile) as tab:
         tab.visit("/")
         load(tab, written(profile, "first.json", json.dumps(game(won=1, day=2))))
         time.sleep(2)
 
-    with killed_afterward(profile) as tab:
-        open_slowly(tab)
+    with waiting_after(profile, "/") as (tab, _):
         saved = json.loads(save(tab, profile, meanwhile=lambda: resume(tab)).read_text())
         assert saved == game(won=1, day=2), saved
 
-    with killed_afterward(profile) as tab:
-        open_slowly(tab)
-        choose(tab, written(profile, "second.json", json.dumps(game(won=2, day=1))))
+    with waiting_after(profile, "/") as (tab, _):
+        choose_file(tab, written(profile, "second.json", json.dumps(game(won=2, day=1))))
         resume(tab)
         tab.expect(DIALOGS, 0)
         time.sleep(2)
         found = [tab.run(it) for it in ["location.search", TITLE, ARROWS, REMARK]]
         assert found == ["?day=1", "August 1", "0-2", "Your progress is loaded."], found
-        tab.click("August 1")
-        tab.expect(WINS, "2,0,0,0,0,0")
+        expect_in_calendar(tab, WINS, "2,0,0,0,0,0")
 
 
 def the_largest_file_comes_back_whole(profile):
@@ -172,8 +166,7 @@ def the_largest_file_comes_back_whole(profile):
     with killed_afterward(profile) as tab:
         tab.visit("/")
         tab.expect(TITLE, "Large Tricky 999")
-        tab.click("Large Tricky 999")
-        tab.expect(RIBBONS, "31 of 31 ribbons")
+        expect_in_calendar(tab, RIBBONS, "31 of 31 ribbons")
         assert json.loads(save(tab, profile).read_text()) == game
 
 

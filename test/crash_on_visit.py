@@ -1,27 +1,15 @@
 #!/usr/bin/env python3
 """Does for visits what crash.py does for days."""
 import json, time
-from browser import ARROWS, SERIES, SLOW_DISK, TITLE, WINS, killed_afterward, run_tests
-
-
-def win_by_hints(tab):
-    """Returns the arrows that won."""
-    for _ in range(tab.run("document.querySelectorAll('.yard').length")):
-        tab.click("Hint")
-        tab.expect("document.querySelectorAll('.hint.draw').length", 1)
-        stops = tab.run("document.querySelector('.hint').dataset.stops").split("-")
-        for house in [stops[0], stops[-1]]:
-            tab.press(chr(ord("a") + int(house)))
-
-    tab.click("Send the baskets")
-    return tab.run(ARROWS)
+from browser import killed_afterward, run_tests, wait_for_first_write, waiting_after
+from player import ARROWS, SERIES, TITLE, WINS, choose, expect_in_calendar, win_by_hints
 
 
 def a_visit_outlasts_a_crash(profile):
     with killed_afterward(profile) as tab:
         tab.visit("/?day=1")
         tab.type("ae")
-        time.sleep(6)
+        wait_for_first_write()
         tab.visit("/?visit=small-tricky-1")
         arrows = win_by_hints(tab)
         assert len(arrows.split()) == 8
@@ -31,9 +19,8 @@ def a_visit_outlasts_a_crash(profile):
         tab.visit("/")
         tab.expect(TITLE, "Small Tricky 1")
         tab.expect(ARROWS, arrows)
-        tab.click("Small Tricky 1")
-        tab.expect(WINS, "0,1,0,0,0,0")
-        tab.click("August 1, not sent yet")
+        expect_in_calendar(tab, WINS, "0,1,0,0,0,0")
+        choose(tab, "August 1, not sent yet")
         time.sleep(2)
 
     with killed_afterward(profile) as tab:
@@ -54,16 +41,12 @@ def the_last_win_of_all_outlasts_a_crash_and_a_slow_disk(profile):
         arrows = win_by_hints(tab)
         time.sleep(2)
 
-    with killed_afterward(profile) as tab:
-        tab.call("Page.enable")
-        tab.call("Page.addScriptToEvaluateOnNewDocument", source=SLOW_DISK)
-        tab.visit("/?visit=small-gentle-1")
+    with waiting_after(profile, "/?visit=small-gentle-1") as (tab, _):
         tab.type("ab s")
-        tab.visit("/?visit=large-tricky-999")
-        tab.run("resume()")
+        tab.visit_on_slow_disk("/?visit=large-tricky-999")
+        tab.resume_disk()
         tab.expect(ARROWS, arrows)
-        tab.click("Large Tricky 999")
-        tab.expect(WINS, "999,999,999,999,999,999")
+        expect_in_calendar(tab, WINS, "999,999,999,999,999,999")
 
 
 def playing_august_takes_no_win_that_is_slow_to_come_back(profile):
@@ -72,14 +55,10 @@ def playing_august_takes_no_win_that_is_slow_to_come_back(profile):
         win_by_hints(tab)
         time.sleep(2)
 
-    with killed_afterward(profile) as tab:
-        tab.call("Page.enable")
-        tab.call("Page.addScriptToEvaluateOnNewDocument", source=SLOW_DISK)
-        tab.visit("/?day=2")
+    with waiting_after(profile, "/?day=2") as (tab, _):
         tab.type("ac s")
-        tab.run("resume()")
-        tab.click("August 2")
-        tab.expect(WINS, "1,0,0,0,0,0")
+        tab.resume_disk()
+        expect_in_calendar(tab, WINS, "1,0,0,0,0,0")
 
 
 run_tests(

@@ -1,7 +1,8 @@
 #!/usr/bin/env python3
 """Measures the words on buttons as Chromium styles them, which a page test can't."""
 import contextlib, json, time
-from browser import ARROWS, TITLE, killed_afterward, run_tests
+from browser import killed_afterward, run_tests
+from player import ARROWS, TITLE
 
 # For each word on a button that can be pressed: its contrast by WCAG's formula, and the pixels
 # between it and the nearer side of the button.

@@ -1,7 +1,8 @@
 #!/usr/bin/env python3
 """Plays in the moment after a crash, before the progress is back."""
 import time
-from browser import ARROWS, RIBBONS, TITLE, WINS, killed_afterward, run_tests, waiting_after
+from browser import killed_afterward, run_tests, wait_for_first_write, waiting_after
+from player import ARROWS, RIBBONS, WINS, choose, expect_in_calendar
 
 # An address, the keys that win there, their arrows, and what the calendar then says.
 VISIT = (
@@ -17,8 +18,7 @@ def win_and_crash(profile, address, keys, arrows, _):
     with killed_afterward(profile) as tab:
         tab.visit(address)
         tab.press("s")
-        # Chromium writes a site's first save to disk after five seconds, and the next much later.
-        time.sleep(7)
+        wait_for_first_write()
         tab.visit(address)
         tab.type(keys)
         tab.expect(ARROWS, arrows)
@@ -28,15 +28,14 @@ def win_and_crash(profile, address, keys, arrows, _):
 
 def expect_win(tab, arrows, count):
     tab.expect(ARROWS, arrows)
-    tab.click(tab.run(TITLE))
-    tab.expect(*count)
+    expect_in_calendar(tab, *count)
 
 
 def expect_a_move_there_to_cost_nothing(crashed, address, _, arrows, count):
     with waiting_after(crashed, address) as (tab, _):
         assert tab.run(ARROWS) == "", "the crash took nothing"
         tab.type("ab")
-        tab.run("resume()")
+        tab.resume_disk()
         expect_win(tab, arrows, count)
         tab.visit(address)
         expect_win(tab, arrows, count)
@@ -51,17 +50,12 @@ def a_visits_win_comes_back(crashed):
     win_and_crash(crashed, *VISIT)
     expect_a_move_there_to_cost_nothing(crashed, *VISIT)
 
-    def choose_the_third(tab):
-        tab.click("August 2")
-        tab.click("August 3, not sent yet")
-
     address, _, arrows, count = VISIT
-    for act in [lambda tab: tab.type("ac"), choose_the_third]:
+    for act in [lambda tab: tab.type("ac"), lambda tab: choose(tab, "August 3, not sent yet")]:
         with waiting_after(crashed, "/?day=2") as (tab, profile):
             act(tab)
-            tab.run("resume()")
-            tab.click(tab.run(TITLE))
-            tab.expect(*count)
+            tab.resume_disk()
+            expect_in_calendar(tab, *count)
             time.sleep(5)
             tab.kill()
             with killed_afterward(profile) as tab:

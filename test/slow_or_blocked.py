@@ -1,7 +1,8 @@
 #!/usr/bin/env python3
 """Plays where no crash has taken anything, but the browser's storage is slow or blocked."""
 import time
-from browser import ARROWS, RIBBONS, TITLE, WINS, Tab, killed_afterward, run_tests, waiting_after
+from browser import Tab, killed_afterward, run_tests, waiting_after
+from player import ARROWS, RIBBONS, TITLE, WINS, choose, expect_in_calendar
 
 # Each way that a browser may refuse its storage.
 REFUSE = "() => { throw new DOMException('', 'SecurityError') }"
@@ -16,37 +17,33 @@ BLOCKS = [
 def moves_on_a_slow_disk_are_saved_when_it_answers(empty):
     with waiting_after(empty, "/?visit=small-gentle-1") as (tab, _):
         tab.type("ad de ba gc cb hf eg fh s")
-        tab.click("Small Gentle 1")
-        tab.click("August 2, not sent yet")
+        choose(tab, "August 2, not sent yet")
         tab.type("ac")
         tab.expect(ARROWS, "0-2")
-        tab.run("resume()")
+        tab.resume_disk()
         time.sleep(1)
         tab.visit("/")
         tab.expect(TITLE, "August 2")
         tab.expect(ARROWS, "0-2")
-        tab.click("August 2")
-        tab.expect(WINS, "1,0,0,0,0,0")
+        expect_in_calendar(tab, WINS, "1,0,0,0,0,0")
 
 
 def a_held_win_and_another_tabs_progress_are_both_kept(empty):
     with waiting_after(empty, "/?day=1") as (slow, _):
         slow.type("ae ec ca bf fd db s")
-        slow.click("August 1")
-        slow.run("document.querySelector('.series').click()")
+        choose(slow, "Small Gentle, 0 won")
         slow.type("ad de ba gc cb hf eg fh s")
 
         other = Tab(slow.browser)
         other.visit("/?day=2")
         other.type("ac")
-        other.click("August 2")
-        other.run("document.querySelectorAll('.series')[1].click()")
+        choose(other, "Small Tricky, 0 won")
         time.sleep(1)
-        slow.run("resume()")
-        other.click("Small Tricky 1")
-        other.expect(RIBBONS, "1 of 31 ribbons")
-        other.expect(WINS, "1,0,0,0,0,0")
-        other.click("August 2, not sent yet")
+        slow.resume_disk()
+        other.expect(TITLE, "Small Tricky 1")
+        expect_in_calendar(other, RIBBONS, "1 of 31 ribbons")
+        expect_in_calendar(other, WINS, "1,0,0,0,0,0")
+        choose(other, "August 2, not sent yet")
         other.expect(ARROWS, "0-2")
 
 
@@ -60,8 +57,7 @@ def the_game_plays_with_storage_blocked(folder):
             tab.type("ae ec ca bf fd db s")
             if "Storage" in block:
                 tab.expect("document.querySelector('#notices button')?.textContent", "Dismiss")
-            tab.click("August 1")
-            tab.expect(RIBBONS, "1 of 31 ribbons")
+            expect_in_calendar(tab, RIBBONS, "1 of 31 ribbons")
 
 
 run_tests(

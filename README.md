@@ -134,7 +134,7 @@ These are only tested too. The referee (rules/referee.tests) lists every route a
 - All 31 days have the houses, wishes, paths and places in puzzles/published.txt, both from the generator and on the page.
 - Each visit has its size, one answer and its level by the referee, differs from the rest of its series, and is the one that was published (puzzles/published.tests). Its hints are true, and win it from random scribbles when they're drawn by choosing just their two houses. `stet test` tries numbers 1 to 20 and 999 of each series, and slow/visits.sh all of them.
 - Each visit opens within two seconds on a desktop (slow/opening.py).
-- Playing a visit leaves August's sound save as it was. A visit's win outlasts playing it again, playing August, losing its arrows, another tab, an earlier build's tab and a crash (test/crash_on_visit.py).
+- Playing a visit leaves August's sound save as it was. A visit's win outlasts playing it again, playing August, losing its arrows, another tab, an earlier build's tab and a crash (test/crash.py).
 - Each day has just one answer to who gives to whom, by the referee. Over the month, no place on a wish list is much likelier than another to hold the answer.
 - On each day, the referee can reason out who gives to whom without guessing. How hard the routes are to choose isn't judged.
 - On each day, from random scribbles of every size, following the hints wins, with each arrow drawn by choosing just its two houses, and the referee agrees with all that they say. An arrow that's told to try another route really is in the way.
@@ -142,8 +142,8 @@ These are only tested too. The referee (rules/referee.tests) lists every route a
 - On each day, the solution's arrows can be tapped all along their lines, and a move's remark names every house that it leaves with no arrow. On the first, a touch that isn't finished changes nothing.
 - On the first two days, random sessions of drawing, erasing, undoing, sending, reloading, changing the day, and saving and loading a file show the same arrows, tally, zucchini and calendar as a plain model.
 - Two tabs keep each other's arrows and ribbons, even if one has missed the other's save, unless both save at the same instant.
-- Each kind of move is still there after Chromium is killed two seconds later. That's in test/crash.py. Every arrow, outcome and win comes back, whatever keys, buttons, days and series are chosen while waiting (test/play_after_crash.py, test/anything_after_crash.py). Held moves are saved when a slow disk answers, and the game plays with storage blocked (test/slow_or_blocked.py).
-- A file goes through Chromium's own download and chooser, even with every day and visit won. A load is still there after Chromium is killed two seconds later, and neither button acts before a crash's progress is back (test/crash_and_files.py). Other tabs follow a load.
+- Each kind of move is still there after Chromium is killed two seconds later. That's in test/crash.py. Every arrow, outcome and win comes back, whatever keys, buttons, days and series are chosen while waiting (test/recovery.py, test/recovery_at_random.py). Held moves are saved when a slow disk answers, and the game plays with storage blocked (test/holding.py, test/blocked_storage.py).
+- A file goes through Chromium's own download and chooser, even with every day and visit won. A load is still there after Chromium is killed two seconds later, and neither button acts before a crash's progress is back (test/files.py). Other tabs follow a load.
 - An earlier build's save carries over whole, whether the player first draws, clears, sends or opens a day.
 - A second click or tap on whatever closed the calendar or the help changes nothing, up to 0.4 seconds later.
 - The words on every button that can be pressed have a contrast of at least 4.5 to 1, and don't touch its sides, in light mode and dark (test/legible.py).

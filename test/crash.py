@@ -1,11 +1,11 @@
 #!/usr/bin/env python3
-"""Plays the built site in Chromium, kills the browser, and looks at what's left.
+"""A crash loses nothing that was played two seconds before it.
 
-A page test can't do this, since its browser never loses what a page has stored.
+A page test can't show this, since its browser never loses what a page has stored.
 """
 import json, time
-from browser import killed_afterward, run_tests, wait_for_first_write, waiting_after
-from player import ARROWS, RIBBONS, TITLE, choose, expect_in_calendar
+from browser import killed_afterward, run_tests, wait_for_first_write
+from player import ARROWS, RIBBONS, TITLE, WINS, choose, expect_in_calendar, win_by_hints
 
 # What a build that used plain local storage has left: a ribbon, and an arrow on August 2.
 EARLIER_SAVE = json.dumps({
@@ -67,25 +67,28 @@ def every_kind_of_move_outlasts_a_crash(profile):
         expect_in_calendar(tab, RIBBONS, "1 of 31 ribbons")
 
 
-def nothing_writes_over_a_save_that_is_slow_to_come_back(profile):
+def a_visit_outlasts_a_crash(profile):
     with killed_afterward(profile) as tab:
         tab.visit("/?day=1")
-        tab.type("ae ec ca bf fd db s")
+        tab.type("ae")
+        wait_for_first_write()
+        tab.visit("/?visit=small-tricky-1")
+        arrows = win_by_hints(tab)
+        assert len(arrows.split()) == 8
+        time.sleep(5)
+
+    with killed_afterward(profile) as tab:
+        tab.visit("/")
+        tab.expect(TITLE, "Small Tricky 1")
+        tab.expect(ARROWS, arrows)
+        expect_in_calendar(tab, WINS, "0,1,0,0,0,0")
+        choose(tab, "August 1, not sent yet")
         time.sleep(2)
 
-    with waiting_after(profile, "/?day=2") as (tab, _):
-        for next_address in ["/?day=2", "/?day=1"]:
-            tab.type("ac s")
-            choose(tab, "August 3, not sent yet")
-            tab.visit_on_slow_disk(next_address)
-
-        tab.resume_disk()
-        tab.expect(ARROWS, "0-6-4 1-6-5 2-0 3-1 4-2 5-3")
-        expect_in_calendar(tab, RIBBONS, "1 of 31 ribbons")
+    with killed_afterward(profile) as tab:
+        tab.visit("/")
+        tab.expect("location.search", "?day=1")
+        tab.expect(ARROWS, "0-6-4")
 
 
-run_tests(
-    a_win_outlasts_a_crash,
-    every_kind_of_move_outlasts_a_crash,
-    nothing_writes_over_a_save_that_is_slow_to_come_back,
-)
+run_tests(a_win_outlasts_a_crash, every_kind_of_move_outlasts_a_crash, a_visit_outlasts_a_crash)

@@ -1,4 +1,4 @@
-// Saving to a file, and loading from one. What a crash leaves is tested in test/crash_and_files.py.
+// Saving to a file, and loading from one. What a crash leaves is tested in test/files.py.
 import test_tabs { BrowserTab, TabStorageArea, css, open_tab, wait }
 import ../player {
   arrows_at, choose_file, counts, damage_message, draw_first_arrow, drawn, drawn_at, first_outcomes,

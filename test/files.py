@@ -1,5 +1,5 @@
 #!/usr/bin/env python3
-"""Saves and loads real files through Chromium's own downloads and chooser, and kills the browser."""
+"""Files go through Chromium's own downloads and chooser, and a load outlasts a crash."""
 import json, pathlib, time
 from browser import killed_afterward, run_tests, wait_for_first_write, waiting_after
 from player import (

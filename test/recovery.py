@@ -1,8 +1,8 @@
 #!/usr/bin/env python3
-"""Plays in the moment after a crash, before the progress is back."""
+"""Playing before a crash's progress is back costs none of that progress."""
 import time
 from browser import killed_afterward, run_tests, wait_for_first_write, waiting_after
-from player import ARROWS, RIBBONS, WINS, choose, expect_in_calendar
+from player import ARROWS, RIBBONS, WINS, choose, expect_in_calendar, win_by_hints
 
 # An address, the keys that win there, their arrows, and what the calendar then says.
 VISIT = (
@@ -63,4 +63,20 @@ def a_visits_win_comes_back(crashed):
                 expect_win(tab, arrows, count)
 
 
-run_tests(a_ribbon_comes_back, a_visits_win_comes_back)
+def playing_august_takes_no_win_that_is_slow_to_come_back(profile):
+    with killed_afterward(profile) as tab:
+        tab.visit("/?visit=small-gentle-1")
+        win_by_hints(tab)
+        time.sleep(2)
+
+    with waiting_after(profile, "/?day=2") as (tab, _):
+        tab.type("ac s")
+        tab.resume_disk()
+        expect_in_calendar(tab, WINS, "1,0,0,0,0,0")
+
+
+run_tests(
+    a_ribbon_comes_back,
+    a_visits_win_comes_back,
+    playing_august_takes_no_win_that_is_slow_to_come_back,
+)

@@ -1,5 +1,5 @@
 #!/usr/bin/env python3
-"""Does random things in the moment after a crash, and expects all of the progress back."""
+"""Does what recovery.py does, with random keys, buttons, days and series."""
 import random, time
 from browser import killed_afterward, run_tests, wait_for_first_write, waiting_after
 from player import ARROWS, RIBBONS, WINS, expect_in_calendar, open_calendar

@@ -9,6 +9,11 @@ ARROWS = "[...document.querySelectorAll('.gift')].map(it => it.dataset.stops).so
 DIALOGS = "document.querySelectorAll('dialog[open]').length"
 
 
+def outcome_of(day):
+    """A script for what the calendar says of a day."""
+    return f"document.querySelector('.day:nth-child({day})')?.ariaLabel"
+
+
 def open_calendar(tab):
     """Leaves it open if it is already."""
     if tab.run(DIALOGS) == 0:

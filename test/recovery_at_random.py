@@ -2,7 +2,7 @@
 """Does what recovery.py does, with random keys, buttons, days and series."""
 import random, time
 from browser import killed_afterward, run_tests, wait_for_first_write, waiting_after
-from player import ARROWS, RIBBONS, WINS, expect_in_calendar, open_calendar
+from player import ARROWS, RIBBONS, WINS, expect_in_calendar, open_calendar, outcome_of
 
 # The keys that are typed at each address before the crash.
 PLAY = {
@@ -11,8 +11,6 @@ PLAY = {
     "/?visit=small-gentle-1": "ad de ba gc cb hf eg fh s",
     "/?visit=small-gentle-2": "ab",
 }
-
-OUTCOMES = "[...document.querySelectorAll('.day')].slice(0, 2).map(it => it.ariaLabel).join()"
 
 
 def any_of(selector, rng):
@@ -65,7 +63,8 @@ def all_of_the_progress_comes_back(crashed):
                 tab.visit(address)
                 tab.expect(ARROWS, arrows[address])
             expect_in_calendar(tab, RIBBONS, "1 of 31 ribbons")
-            expect_in_calendar(tab, OUTCOMES, "August 1, ribbon won,August 2, 4 left out")
+            expect_in_calendar(tab, outcome_of(1), "August 1, ribbon won")
+            expect_in_calendar(tab, outcome_of(2), "August 2, 4 left out")
             expect_in_calendar(tab, WINS, "1,0,0,0,0,0")
 
 

@@ -14,29 +14,25 @@ import ./rules/arrow { Arrow }
 import ./salvage { diary_in, travels_in }
 import ./travels { Travels }
 
-fn from_text(text: Str) -> Diary? { diary_in(text) }
-
-fn travels_from_text(text: Str) -> Travels? { travels_in(text) }
-
 // Earlier builds saved here. It stands in until this one has saved, and is never changed.
 live earlier =
-  storage.slot("diary", Diary {}, from_text: from_text, on.outside_change: game.follow_save())
+  storage.slot("diary", Diary {}, from_text: diary_in, on.outside_change: game.follow_save())
 
 // This area outlasts a crash.
-live current = storage.slot(
+live diary_slot = storage.slot(
   "diary",
   @earlier.value,
   area: :unsent,
-  from_text: from_text,
+  from_text: diary_in,
   on.outside_change: follow_diary(),
 )
 
 // Visits are saved apart from the diary, where an earlier build's tab would drop them as it saved.
-live away = storage.slot(
+live travels_slot = storage.slot(
   "travels",
   Travels {},
   area: :unsent,
-  from_text: travels_from_text,
+  from_text: travels_in,
   on.outside_change: follow_travels(),
 )
 
@@ -49,28 +45,28 @@ var is_recovered = false
 var held_diary: Diary? = none
 var held_travels: Travels? = none
 
-live diary = @held_diary else @current.value
+live own_diary = @held_diary else @diary_slot.value
 
 // An earlier build's tab may still be open, and win a ribbon.
-pub live progress = @diary
+pub live diary = @own_diary
   .with_outcomes_of(@earlier.value)
   .with_outcomes_of(@superseded.value)
   .without_impossible_outcomes()
 
-pub live visits = @held_travels else @away.value
-pub live is_salvaged = @progress.is_salvaged or @visits.is_salvaged
+pub live travels = @held_travels else @travels_slot.value
+pub live is_salvaged = @diary.is_salvaged or @travels.is_salvaged
 
-pub live latest: Neighborhood = if @visits.latest is some(visit) {
+pub live latest: Neighborhood = if @travels.latest is some(visit) {
   :visit(visit)
 } else {
-  :day(@progress.latest_day)
+  :day(@diary.latest_day)
 }
 
 // Takes in any save that this tab hasn't heard of.
 pub fn read_again() {
   @earlier.read_again()
-  @current.read_again()
-  @away.read_again()
+  @diary_slot.read_again()
+  @travels_slot.read_again()
   @superseded.read_again()
 }
 
@@ -87,13 +83,13 @@ task recover {
 
 // Held changes began from a save that's now out of date, so only their outcomes and wins are kept.
 fn follow_diary() {
-  if @held_diary is some(held) { @held_diary = @current.value.with_outcomes_of(held) }
+  if @held_diary is some(held) { @held_diary = @diary_slot.value.with_outcomes_of(held) }
   game.follow_save()
 }
 
 fn follow_travels() {
   if @held_travels is some(held) {
-    @held_travels = Travels { ..@away.value, won: Set.of(@away.value.won.keys() + held.won.keys()) }
+    @held_travels = Travels { ..@travels_slot.value, won: Set.of(@travels_slot.value.won.keys() + held.won.keys()) }
   }
 
   game.follow_save()
@@ -101,8 +97,8 @@ fn follow_travels() {
 
 pub fn arrows_in(here: Neighborhood) -> List<Arrow> {
   match here {
-    :day(day) => @progress.entry(day).arrows
-    :visit(visit) => @visits.arrows_in(visit)
+    :day(day) => @diary.entry(day).arrows
+    :visit(visit) => @travels.arrows_in(visit)
   }
 }
 
@@ -110,8 +106,8 @@ pub fn note_opened(here: Neighborhood) {
   match here {
     :day(day) => {
       change_diary(it => it.latest_day = day)
-      @away.read_again()
-      if @visits.latest is not none { change_travels(it => it.latest = none) }
+      @travels_slot.read_again()
+      if @travels.latest is not none { change_travels(it => it.latest = none) }
     }
     :visit(visit) => change_travels(it => it.latest = visit)
   }
@@ -133,7 +129,7 @@ pub fn note_outcome(here: Neighborhood, arrows: [Arrow], left_out: Size) {
 
 pub fn restore(backup: Backup) {
   read_again()
-  loaded = backup.diary(@progress)
+  loaded = backup.diary(@diary)
   change_diary(it => it = copy loaded)
   change_travels(it => it = backup.travels(it.won))
 }
@@ -146,7 +142,7 @@ fn note_move_on_day(day: Day, note: pure fn(edit Diary)) {
     it.is_salvaged = false
   })
 
-  if @visits.latest is not none or @visits.is_salvaged {
+  if @travels.latest is not none or @travels.is_salvaged {
     change_travels(it => {
       it.latest = none
       it.is_salvaged = false
@@ -156,12 +152,12 @@ fn note_move_on_day(day: Day, note: pure fn(edit Diary)) {
 
 fn note_move_on_visit(visit: Visit, arrows: [Arrow], is_win: Bool) {
   change_travels(it => it.note_move(visit, arrows, is_win))
-  if @progress.is_salvaged { change_diary(it => it.is_salvaged = false) }
+  if @diary.is_salvaged { change_diary(it => it.is_salvaged = false) }
 }
 
 fn change_diary(make_change: pure fn(edit Diary)) {
   if not @is_recovered {
-    var held = copy @diary
+    var held = copy @own_diary
     make_change(edit held)
     @held_diary = held
     return
@@ -169,19 +165,19 @@ fn change_diary(make_change: pure fn(edit Diary)) {
 
   keep_if_damaged<Diary>(:local, "diary")
   keep_if_damaged<Diary>(:unsent, "diary")
-  @current.change(make_change)
+  @diary_slot.change(make_change)
 }
 
 fn change_travels(make_change: pure fn(edit Travels)) {
   if not @is_recovered {
-    var held = copy @visits
+    var held = copy @travels
     make_change(edit held)
     @held_travels = held
     return
   }
 
   keep_if_damaged<Travels>(:unsent, "travels")
-  @away.change(make_change)
+  @travels_slot.change(make_change)
 }
 
 // A slot does this by itself only for a text that it can make nothing of.

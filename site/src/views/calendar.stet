@@ -19,7 +19,7 @@ pub view Calendar(on.close) {
   >
     <header>
       <h2>"August"</h2>
-      <p>"{save.progress.ribbon_count()} of {last_day} ribbons"</p>
+      <p>"{save.diary.ribbon_count()} of {last_day} ribbons"</p>
       <button on.click={on.close()}>"Close"</button>
     </header>
     <div class="month">
@@ -33,7 +33,7 @@ pub view Calendar(on.close) {
         />
       }
     </div>
-    if save.progress.ribbon_count() == last_day {
+    if save.diary.ribbon_count() == last_day {
       <p>"A whole August, and not one zucchini. Come September, it'll be apples."</p>
     } else {
       <p>"Pick any day. The neighborhoods grow as the month goes on."</p>
@@ -45,7 +45,7 @@ pub view Calendar(on.close) {
           series={series}
           on.choose={
             save.read_again()
-            address.go_to(:visit(save.visits.first_to_win(series)))
+            address.go_to(:visit(save.travels.first_to_win(series)))
             on.close()
           }
         />
@@ -57,7 +57,7 @@ pub view Calendar(on.close) {
 }
 
 view SeriesButton(series: Series, on.choose) {
-  count = "{save.visits.win_count(series)} won"
+  count = "{save.travels.win_count(series)} won"
   is_current = game.here is :visit(visit) and visit.series == series
 
   <button
@@ -73,7 +73,7 @@ view SeriesButton(series: Series, on.choose) {
 }
 
 view DayButton(day: Day, on.choose) {
-  left_out = save.progress.entry(day).fewest_left_out
+  left_out = save.diary.entry(day).fewest_left_out
   outcome = match left_out {
     none => "not sent yet"
     some(0) => "ribbon won"

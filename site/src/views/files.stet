@@ -38,7 +38,7 @@ action save_to_file() {
 
   await save.wait_for_recovery()
   save.read_again()
-  text = file_text(save.progress, save.visits, game.here)
+  text = file_text(save.diary, save.travels, game.here)
   Files.download(Files.from_bytes(file_name, "application/json", text))
 }
 

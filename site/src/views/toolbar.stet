@@ -53,11 +53,11 @@ view PlanningButtons() {
 fn next_to_win() -> (Neighborhood, Text)? {
   match game.here {
     :day(today) => {
-      next = try save.progress.next_to_win(today)
+      next = try save.diary.next_to_win(today)
       (:day(next), "August {next}")
     }
     :visit(visit) => {
-      next = try save.visits.next_to_win(visit)
+      next = try save.travels.next_to_win(visit)
       (:visit(next), "number {next.number}")
     }
   }

@@ -55,14 +55,14 @@ pub fn Backup.diary(self, browser: Diary) -> Diary {
 }
 
 // Nothing may take a visit's win away, so those that the browser has are kept.
-pub fn Backup.travels(self, already_won: Set<Visit>) -> Travels {
+pub fn Backup.travels(self, take already_won: Set<Visit>) -> Travels {
   claim every visit: Visit {
     result.won.has(visit) == (already_won.has(visit) or @won.has(visit))
   }
 
   claim result.stays == @stays and not result.is_salvaged
 
-  Travels { won: Set.of(already_won.keys() + @won.keys()), stays: @stays }
+  Travels { won: already_won, stays: @stays }.with_wins(@won)
 }
 
 spec fn is_as_good(now: Entry, before: Entry) -> Bool {

@@ -1,12 +1,11 @@
-// Keeps the diary and the travels in the browser. What a crash has taken comes back only a moment
-// after the page opens, and not at all if it has been written over. So until then, changes are
-// held.
+// Keeps the diary and the travels in the browser.
 import json
 import page
 import storage
 import ./backup { Backup }
 import ./diary { Diary }
 import ./game
+import ./hold { Hold }
 import ./neighborhood { Neighborhood }
 import ./puzzles/august { Day }
 import ./puzzles/series { Visit }
@@ -39,13 +38,10 @@ live travels_slot = storage.slot(
 // The last build set the earlier save aside here when it loaded a file. It's only read now.
 live superseded = storage.slot("superseded", Diary {}, area: :unsent)
 
-var is_recovered = false
+var diary_hold = Hold<Diary>.new()
+var travels_hold = Hold<Travels>.new()
 
-// Each stands in for its slot, from a change that's made before the recovery until that's over.
-var held_diary: Diary? = none
-var held_travels: Travels? = none
-
-live own_diary = @held_diary else @diary_slot.value
+live own_diary = @diary_hold.held else @diary_slot.value
 
 // An earlier build's tab may still be open, and win a ribbon.
 pub live diary = @own_diary
@@ -53,7 +49,7 @@ pub live diary = @own_diary
   .with_outcomes_of(@superseded.value)
   .without_impossible_outcomes()
 
-pub live travels = @held_travels else @travels_slot.value
+pub live travels = @travels_hold.held else @travels_slot.value
 pub live is_salvaged = @diary.is_salvaged or @travels.is_salvaged
 
 pub live latest: Neighborhood = if @travels.latest is some(visit) {
@@ -70,28 +66,24 @@ pub fn read_again() {
   @superseded.read_again()
 }
 
-pub fn wait_for_recovery() { await until @is_recovered }
+pub fn wait_for_recovery() { await until @diary_hold.is_released and @travels_hold.is_released }
 
 task recover {
   // Storage puts back what a crash took before it looks for a file.
   _ = await Storage.get_file("diary")
   read_again()
-  @is_recovered = true
-  if @held_diary.take() is some(held) { change_diary(it => it = copy held) }
-  if @held_travels.take() is some(held) { change_travels(it => it = copy held) }
+  if @diary_hold.release() is some(held) { change_diary(it => it = copy held) }
+  if @travels_hold.release() is some(held) { change_travels(it => it = copy held) }
 }
 
-// Held changes began from a save that's now out of date, so only their outcomes and wins are kept.
+// Of what's held, only the outcomes and the wins outlast a change from outside.
 fn follow_diary() {
-  if @held_diary is some(held) { @held_diary = @diary_slot.value.with_outcomes_of(held) }
+  @diary_hold.follow(@diary_slot.value, (saved, held) => saved.with_outcomes_of(held))
   game.follow_save()
 }
 
 fn follow_travels() {
-  if @held_travels is some(held) {
-    @held_travels = Travels { ..@travels_slot.value, won: Set.of(@travels_slot.value.won.keys() + held.won.keys()) }
-  }
-
+  @travels_hold.follow(@travels_slot.value, (saved, held) => saved.with_wins(held.won))
   game.follow_save()
 }
 
@@ -156,26 +148,14 @@ fn note_move_on_visit(visit: Visit, arrows: [Arrow], is_win: Bool) {
 }
 
 fn change_diary(make_change: pure fn(edit Diary)) {
-  if not @is_recovered {
-    var held = copy @own_diary
-    make_change(edit held)
-    @held_diary = held
-    return
-  }
-
+  if @diary_hold.try_change(@diary_slot.value, make_change) { return }
   keep_if_damaged<Diary>(:local, "diary")
   keep_if_damaged<Diary>(:unsent, "diary")
   @diary_slot.change(make_change)
 }
 
 fn change_travels(make_change: pure fn(edit Travels)) {
-  if not @is_recovered {
-    var held = copy @travels
-    make_change(edit held)
-    @held_travels = held
-    return
-  }
-
+  if @travels_hold.try_change(@travels_slot.value, make_change) { return }
   keep_if_damaged<Travels>(:unsent, "travels")
   @travels_slot.change(make_change)
 }

@@ -42,6 +42,17 @@ pub fn Travels.note_move(edit self, visit: Visit, arrows: [Arrow], is_win: Bool)
   if is_win { @won.add(visit) }
 }
 
+// A copy that has these wins as well as its own.
+pub fn Travels.with_wins(self, more: Set<Visit>) -> Travels {
+  claim every visit: Visit {
+    result.won.has(visit) == (@won.has(visit) or more.has(visit))
+  }
+
+  claim result.stays == @stays and result.latest == @latest and result.is_salvaged == @is_salvaged
+
+  Travels { ..self, won: Set.of(@won.keys() + more.keys()) }
+}
+
 pub fn Travels.win_count(self, series: Series) -> Int {
   @won.count(visit => visit.series == series)
 }

@@ -4,6 +4,7 @@ import ./backup { backup_in }
 import ./commands
 import ./game
 import ./save
+import ./slots
 import ./views/board { Board }
 import ./views/calendar { Calendar }
 import ./views/help { Help, Notice }
@@ -16,7 +17,7 @@ import ./views/toolbar { Toolbar }
 claim before game.carry_on_from(backup) { backup_in returned some(backup) }
 
 // These two hold a change until what a crash took is back, so nothing else may store one.
-claim never uses Storage.set except [save.change_diary, save.change_travels]
+claim never uses Storage.set except [slots.change_diary, slots.change_travels]
 
 type Popup = calendar | help
 

@@ -37,7 +37,7 @@ pub fn note_opened(here: Neighborhood) {
     :day(day) => {
       change_diary(it => it.latest_day = day)
       slots.read_travels_again()
-      if @travels.latest is not none { change_travels(it => it.latest = none) }
+      forget_latest_visit()
     }
     :visit(visit) => change_travels(it => it.latest = visit)
   }
@@ -64,7 +64,6 @@ pub fn restore(backup: Backup) {
   change_travels(it => it = backup.travels(it.won))
 }
 
-// A move writes to the other save only if it must, since another tab may be writing there.
 fn note_move_on_day(day: Day, note: pure fn(edit Diary)) {
   change_diary(it => {
     note(edit it)
@@ -72,15 +71,21 @@ fn note_move_on_day(day: Day, note: pure fn(edit Diary)) {
     it.is_salvaged = false
   })
 
-  if @travels.latest is not none or @travels.is_salvaged {
-    change_travels(it => {
-      it.latest = none
-      it.is_salvaged = false
-    })
-  }
+  forget_latest_visit()
+  end_damage_message()
 }
 
 fn note_move_on_visit(visit: Visit, arrows: [Arrow], is_win: Bool) {
   change_travels(it => it.note_move(visit, arrows, is_win))
+  end_damage_message()
+}
+
+// This and the next write to a save only if they must, since another tab may be writing there.
+fn forget_latest_visit() {
+  if @travels.latest is not none { change_travels(it => it.latest = none) }
+}
+
+fn end_damage_message() {
   if @diary.is_salvaged { change_diary(it => it.is_salvaged = false) }
+  if @travels.is_salvaged { change_travels(it => it.is_salvaged = false) }
 }

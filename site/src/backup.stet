@@ -8,7 +8,8 @@ import ./travels { Stay, Travels }
 
 pub const file_name = "zucchini-progress.json"
 
-// No field has a default, so that other JSON can't pass for a game with no progress.
+// No field has a default, so that other JSON can't pass for a game with no progress. Unlike a
+// Diary's entries, `days` is keyed by Day, so that a file with any other day is refused.
 pub data Backup { days: Map<Day, Entry>, won: Set<Visit>, stays: List<Stay>, open: Neighborhood }
 
 Backup is Json { is_saved = true }
@@ -21,6 +22,7 @@ pub fn file_text(diary: Diary, travels: Travels, open: Neighborhood) -> Text {
     and backup.stays == travels.stays
     and backup.open == open
 
+  // Only August's days are copied, since any other in the diary would get the file refused.
   var days = Map<Day, Entry>()
   for day in 1..=last_day {
     invariant every it in 1..=31 {
@@ -48,6 +50,7 @@ pub fn Backup.diary(self, browser: Diary) -> Diary {
 
   claim not result.is_salvaged
 
+  // A Map that's keyed by Day can't stand for one that's keyed by Int, so this copies each entry.
   var diary = Diary {}
   for day, entry in @days { diary.entries[day] = entry }
   prove every day in 1..=31 { diary.entries.get(day) == @days.get(day) }
@@ -65,13 +68,17 @@ pub fn Backup.travels(self, take already_won: Set<Visit>) -> Travels {
   Travels { won: already_won, stays: @stays }.with_wins(@won)
 }
 
-spec fn is_as_good(now: Entry, before: Entry) -> Bool {
+// This doesn't use `better`, so that a slip there can't hide a load that makes an outcome worse.
+spec fn is_no_worse(now: Entry, before: Entry) -> Bool {
   if before.fewest_left_out is some(most) { now.fewest_left_out is some(count) and count <= most }
 }
 
 // `diary` and `travels` are what the browser that loads the file had.
 pub proof fn a_load_takes_no_outcome_or_win_away(backup: Backup, diary: Diary, travels: Travels) {
-  claim every day in 1..=31 { is_as_good(backup.diary(diary).entry(day), diary.entry(day)) }
+  claim every day in 1..=31 {
+    is_no_worse(backup.diary(diary).entry(day), diary.entry(day))
+  }
+
   claim every visit in travels.won { backup.travels(travels.won).won.has(visit) }
 }
 
@@ -86,7 +93,7 @@ pub proof fn all_that_is_saved_is_there_after_a_load(
   claim backup_in(file_text(diary, travels, open)) is some(backup)
     and (every day in 1..=31 {
       backup.diary(other_diary).entry(day).arrows == diary.entry(day).arrows
-        and is_as_good(backup.diary(other_diary).entry(day), diary.entry(day))
+        and is_no_worse(backup.diary(other_diary).entry(day), diary.entry(day))
     })
     and (every visit: Visit {
       backup.travels(other_travels.won).arrows_in(visit) == travels.arrows_in(visit)

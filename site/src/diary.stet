@@ -6,7 +6,9 @@ import ./rules/arrow { Arrow }
 // `fewest_left_out` is none until the day's baskets have been sent.
 pub data Entry { arrows: List<Arrow> = [], fewest_left_out: Size? = none }
 
-// `is_salvaged` is true from when some of a save can't be read until the player's next move.
+// `entries` is keyed by Int, so that an entry for a day that isn't in August is just ignored. With
+// Day, it would make the save count as damaged. `is_salvaged` is true from when some of a save
+// can't be read until the player's next move.
 pub data Diary { entries: Map<Int, Entry> = Map(), latest_day: Day = 1, is_salvaged: Bool = false }
 
 Entry is Json
@@ -35,15 +37,17 @@ pub fn Diary.note_arrows(edit self, day: Day, arrows: [Arrow]) {
   @latest_day = day
 }
 
-pub fn Diary.note_outcome(edit self, day: Day, left_out: Size) {
-  claim @entry(day).fewest_left_out is some(fewest) and fewest <= left_out
-
-  // The best outcome is this one, unless there has been a better.
-  claim if old @entry(day).fewest_left_out is some(best) and best < left_out {
-    @entry(day).fewest_left_out == best
+// Fewer left out is better, and any outcome beats none.
+pub spec fn better(one: Size?, other: Size?) -> Size? {
+  if one is some(count) and (other is none or (other is some(more) and count <= more)) {
+    one
   } else {
-    @entry(day).fewest_left_out == left_out
+    other
   }
+}
+
+pub fn Diary.note_outcome(edit self, day: Day, left_out: Size) {
+  claim @entry(day).fewest_left_out == better(old @entry(day).fewest_left_out, left_out)
 
   // Nothing else changes.
   claim @entry(day).arrows == old @entry(day).arrows and @latest_day == old @latest_day
@@ -52,22 +56,8 @@ pub fn Diary.note_outcome(edit self, day: Day, left_out: Size) {
     other == day or @entries.get(other) == old @entries.get(other)
   }
 
-  // Playing again never costs a ribbon.
-  claim every other: Int {
-    if old @entry(other).fewest_left_out == 0 { @entry(other).fewest_left_out == 0 }
-  }
-
   edit entry = @entries.get_or_insert(day, Entry {})
   entry.fewest_left_out = min(left_out, entry.fewest_left_out else left_out)
-}
-
-// Fewer left out is better, and any outcome beats none.
-pub spec fn better(one: Size?, other: Size?) -> Size? {
-  if one is some(count) and (other is none or (other is some(more) and count <= more)) {
-    one
-  } else {
-    other
-  }
 }
 
 // A copy that has the better of the two diaries' outcomes for each day.

@@ -1,7 +1,7 @@
 .calendar { width: 34rem; }
 
-header, footer { display: flex; align-items: center; justify-content: space-between; gap: 1rem; }
-h2, p { margin: 0; }
+.calendar :global(header) { gap: 1rem; }
+p { margin: 0; }
 h3 { margin: 1rem 0 0.5rem; font: 700 1.1rem var(--font-heading); color: #245c2e; }
 
 .month { display: grid; grid-template-columns: repeat(7, minmax(0, 1fr)); gap: 0.25rem; margin-block: 1rem; }
@@ -32,7 +32,7 @@ h3 { margin: 1rem 0 0.5rem; font: 700 1.1rem var(--font-heading); color: #245c2e
 .mark svg { min-width: 0; height: 100%; }
 
 @media (width < 28rem) {
-  header { flex-wrap: nowrap; gap: 0.5rem; }
-  h2 { font-size: 1.25rem; }
+  .calendar :global(header) { flex-wrap: nowrap; gap: 0.5rem; }
+  .calendar :global(h2) { font-size: 1.25rem; }
   .series { flex-direction: column; padding: 0.3rem 0.4rem; font-size: 0.85rem; }
 }

@@ -1,27 +1,17 @@
 // The month's neighborhoods and the series to visit, and how each has gone.
-import widgets/dialog
 import ../address
 import ../game
 import ../puzzles/august { Day, last_day, recipe_for }
 import ../puzzles/series { Series }
 import ../save
 import ./files { FileButtons }
+import ./game_dialog { GameDialog }
 import ./prize { Ribbon }
 import ./produce { Zucchini }
-import ./shield
 
 pub view Calendar(on.close) {
-  <dialog.Dialog
-    class="calendar"
-    aria-label="August"
-    on.close={on.close()}
-    on.click={shield.raise(event)}
-  >
-    <header>
-      <h2>"August"</h2>
-      <p>"{save.diary.ribbon_count()} of {last_day} ribbons"</p>
-      <button on.click={on.close()}>"Close"</button>
-    </header>
+  <GameDialog class="calendar" title="August" on.close={on.close()}>
+    view summary() { <p>"{save.diary.ribbon_count()} of {last_day} ribbons"</p> }
     <div class="month">
       for day in 1..=last_day {
         <DayButton
@@ -53,7 +43,7 @@ pub view Calendar(on.close) {
     </div>
     <h3>"Carry your progress to another browser"</h3>
     <FileButtons on.load={on.close()}/>
-  </dialog.Dialog>
+  </GameDialog>
 }
 
 view SeriesButton(series: Series, on.choose) {

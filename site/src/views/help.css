@@ -16,11 +16,9 @@ aside {
   aside { display: block; }
 }
 
-aside h2 { font-size: 1.2rem; }
+aside h2 { margin: 0; font-size: 1.2rem; }
 
 .help { width: 36rem; }
-header { display: flex; align-items: center; justify-content: space-between; }
-h2 { margin: 0; }
 p, li { margin: 0.5rem 0 0; }
 ul { margin: 0 0 1rem; padding: 0; list-style: none; }
 

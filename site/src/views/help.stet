@@ -1,12 +1,11 @@
 // The instructions.
-import widgets/dialog
 import widgets/shortcuts
 import ../commands { commands }
 import ../point { svg_points }
 import ../rules/town { House }
 import ./cottage { Cottage, WishList, garden }
+import ./game_dialog { GameDialog }
 import ./produce { Basket }
-import ./shield
 
 const example = House { name: "Ivy", surplus: :tomato, wishes: [:corn, :eggplant] }
 
@@ -24,16 +23,7 @@ pub view Notice() {
 }
 
 pub view Help(on.close) {
-  <dialog.Dialog
-    class="help"
-    aria-label="How to play"
-    on.close={on.close()}
-    on.click={shield.raise(event)}
-  >
-    <header>
-      <h2>"How to play"</h2>
-      <button on.click={on.close()}>"Close"</button>
-    </header>
+  <GameDialog class="help" title="How to play" on.close={on.close()}>
     <Legend/>
     <ul>
       <li>
@@ -74,7 +64,7 @@ pub view Help(on.close) {
       </p>
       <shortcuts.Sheet commands={commands}/>
     </details>
-  </dialog.Dialog>
+  </GameDialog>
 }
 
 view Legend() {

@@ -1,5 +1,12 @@
 // A click that closes a dialog may be the first of two. So for a moment, an unseen patch covers the
 // page at that point, and takes the second.
+
+// The longest that a double click takes, by most systems' default.
+const double_click_ms = 500.0
+
+// This lets in a second click that was held up while the page was busy.
+const late_click_wait = 100ms
+
 var click: PointerEvent? = none
 
 // A key makes a click too, but with no count.
@@ -7,14 +14,13 @@ pub fn raise(event: PointerEvent) {
   if event.click_count > 0 { @click = event }
 }
 
-// The time runs from the click itself, since a visit can be slow to open. The last wait lets in a
-// second click that was held up meanwhile.
+// The time runs from the click itself, since a visit can be slow to open.
 task lower {
   restart on @click
 
-  end = (@click?.time_stamp else return) + 500.0
+  end = (@click?.time_stamp else return) + double_click_ms
   while await Window.next_frame() < end {}
-  await sleep(100ms)
+  await sleep(late_click_wait)
   @click = none
 }
 

@@ -1,0 +1,2 @@
+header { display: flex; align-items: center; justify-content: space-between; }
+h2 { margin: 0; }

@@ -7,7 +7,7 @@ cd "$(dirname "$0")/.."
 mkdir -p tmp
 trap 'rm tmp/every_visit.tests' EXIT
 cat > tmp/every_visit.tests <<'END'
-import /site/src/hints { Scribble, expect_true_hints, expect_win_by_choosing_houses }
+import /site/src/hints { Scribble, expect_true_hints, expect_win_with_no_route_lit }
 import /site/src/puzzles/published { digest_of, digests }
 import /site/src/puzzles/series { Series, Visit, expect_as_named }
 
@@ -28,7 +28,7 @@ test "every neighborhood is as it's named, and its hints win it" {
   expect Set.of(puzzles.map(puzzle => puzzle.solution.town.houses)).size == 999
   for i, puzzle in puzzles {
     expect_as_named(chosen, puzzle)
-    expect_win_by_choosing_houses(puzzle)
+    expect_win_with_no_route_lit(puzzle)
     expect_true_hints(puzzle, Scribble.all[i % 3])
   }
 }

@@ -10,7 +10,7 @@ test "on every day, a press on a spot finds it, and every yard is within the map
   }
 }
 
-test "on every day, no arrow is drawn over a yard or a crossing that it doesn't visit" {
+test "on every day, no arrow is drawn over a yard or a crossing that isn't on its route" {
   puzzle = puzzle_for(each(1..=31))
   chart = Chart(puzzle)
   for route in routes_in(puzzle.solution.town) {

@@ -1,4 +1,4 @@
-// What's remembered between visits.
+// What's remembered about August.
 import json { Json }
 import ./puzzles/august { Day, house_count, last_day }
 import ./rules/arrow { Arrow }

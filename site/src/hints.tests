@@ -41,7 +41,7 @@ test "a hint passes over a harmless route when two others are in the way" {
     == "Dot's arrow goes to the right house, but try another route."
 }
 
-// It draws as a player does, by choosing just the two houses.
+// It draws as a player does, by choosing just the two houses while their route is lit.
 fn follow(hint: Hint, edit plan: Plan) {
   match hint.advice {
     :draw => {
@@ -66,7 +66,9 @@ test "following the hints wins any day, from any scribble" {
   expect left_out(plan).is_empty()
 }
 
-pub fn expect_win_by_choosing_houses(puzzle: Puzzle) {
+// It chooses each hint's two houses as if the hint had gone from the map, so they're joined by the
+// usual rule.
+pub fn expect_win_with_no_route_lit(puzzle: Puzzle) {
   var plan = puzzle.blank_plan()
   for _ in 0..2 * plan.town.houses.size {
     hint = hint_for(plan, puzzle.solution) else break
@@ -79,13 +81,13 @@ pub fn expect_win_by_choosing_houses(puzzle: Puzzle) {
   expect left_out(plan).is_empty()
 }
 
-test "choosing just the two houses of each hint wins any day, and never costs an arrow" {
-  expect_win_by_choosing_houses(puzzle_for(each(1..=31)))
+test "with no route lit, choosing each hint's two houses wins any day, and never costs an arrow" {
+  expect_win_with_no_route_lit(puzzle_for(each(1..=31)))
 }
 
-test "choosing just the two houses of each hint wins a visit too" {
+test "with no route lit, choosing each hint's two houses wins a visit too" {
   set_time_limit(120s)
-  for visit in samples_of(each(Series.all)) { expect_win_by_choosing_houses(visit.puzzle()) }
+  for visit in samples_of(each(Series.all)) { expect_win_with_no_route_lit(visit.puzzle()) }
 }
 
 fn can_finish(drawn_routes: [Route], wins: [List<Route>]) -> Bool {

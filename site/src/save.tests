@@ -8,7 +8,7 @@ import ./puzzles/august { puzzle_for }
 
 with test_tabs
 
-test "a later visit picks up where the last one left off" {
+test "opening the page again picks up where the player left off" {
   tab = open_tab("/?day=2")
   type_initials(tab, "be ef")
   tab.visit("/")

@@ -65,8 +65,8 @@ fn is_worth_giving(gift: Arrow, town: Town) -> Bool {
 // they take the shortest routes that they can.
 fn is_crowded(town: Town, recipe: Recipe) -> Bool {
   gifts = completion(Plan(town)) else return false
-  visits = gifts.flat_map(gift => gift.stops.filter(stop => not town.is_house(stop)))
-  visits.size - Set.of(visits).size >= recipe.crossings.ceil_div(3)
+  crossed = gifts.flat_map(gift => gift.stops.filter(stop => not town.is_house(stop)))
+  crossed.size - Set.of(crossed).size >= recipe.crossings.ceil_div(3)
 }
 
 // Has the gift's receiver wish for it too, if the puzzle can still be reasoned out afterward.

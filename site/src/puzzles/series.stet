@@ -55,9 +55,9 @@ fn recipes_for(scale: Scale) -> List<Recipe> {
   }
 }
 
-// Each of these numbers takes its next puzzle, as often as it's listed. Their first ones were passed
-// over when a hint's two houses didn't yet draw its lit route. That reason has gone, but the list
-// has to stay as it is, since the published puzzles depend on it.
+// Each of these numbers takes its next puzzle, as often as it's listed. Their first ones were
+// passed over when a hint's two houses didn't yet draw its lit route. That reason has gone, but the
+// list has to stay as it is, since the published puzzles depend on it.
 fn passed_over(series: Series) -> List<Int> {
   match series {
     :small_gentle => [35, 232, 259, 260, 413, 475, 480, 565, 595, 779, 810, 896]
